@@ -1,5 +1,5 @@
 // An office's sign, which says what forms it will take.
-import ./forms { Color, Form, Stamp, Subject }
+import ./forms { Color, Form, Stamp, Subject, all_forms }
 
 // What a sign asks of one part of a form.
 pub type Wanted<T> = whatever | only(T) | either(T, T)
@@ -29,6 +29,24 @@ pub data Sign {
 
 pub fn Sign.fits(self, form: Form) -> Bool {
   @color.allows(form.color) and @stamp.allows(form.stamp) and @subject.allows(form.subject)
+}
+
+pub fn Sign.is_within(self, wider: Sign) -> Bool {
+  claim result == every form: Form {
+    if @fits(form) { wider.fits(form) }
+  }
+
+  all_forms().all(form => wider.fits(form) or not @fits(form))
+}
+
+// Narrows one part of the sign, so that it still fits one form and no longer fits another.
+pub fn Sign.telling_apart(self, taken: Form, left: Form) -> Sign {
+  proved require @fits(taken) and taken != left
+  claim result.fits(taken) and not result.fits(left) and result.is_within(self)
+
+  if taken.color != left.color { return Sign { ..self, color: :only(taken.color) } }
+  if taken.stamp != left.stamp { return Sign { ..self, stamp: :only(taken.stamp) } }
+  Sign { ..self, subject: :only(taken.subject) }
 }
 
 pub fn Sign.words(self) -> Text {

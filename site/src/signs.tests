@@ -1,5 +1,3 @@
-import ./forms { all_forms }
-
 test "a sign is put into words" {
   expect Sign {}.words() == "Everything else"
   expect Sign { color: :only(:blue) }.words() == "Blue forms"

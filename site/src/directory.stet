@@ -1,0 +1,122 @@
+// The directory says which floor each form belongs to: the highest one whose sign fits it.
+//
+// A new office is wedged in just above the one that it relieves, and has a narrower sign. So it
+// can't take anything from the floors above it, which come first, or from those below, whose forms
+// never fitted the wider sign.
+import ./forms { Form, all_forms }
+import ./signs { Sign }
+
+// Floors are renumbered as the tower grows. An office keeps its id, which is its place in the order
+// that they were built.
+pub data Office { key id: Size, sign: Sign }
+
+// The offices are in order from the ground up, and the first is on floor 1.
+pub type Directory { pub readonly offices: List<Office> }
+  claim @offices.size >= 1 and @offices[0].sign == Sign {}
+
+pub fn Directory.new() -> Directory {
+  Directory {
+    offices: [
+      Office { id: 0, sign: Sign {} },
+      Office { id: 1, sign: Sign { color: :only(:blue) } },
+      Office { id: 2, sign: Sign { subject: :only(:geese) } },
+    ],
+  }
+}
+
+pub fn Directory.floors(self) -> Size { @offices.size }
+
+pub fn Directory.office_on(self, floor: Int) -> Office { @offices[floor - 1] }
+
+// This is the rule that the player is given.
+spec fn Directory.belongs(self, form: Form, floor: Int) -> Bool {
+  1 <= floor <= @offices.size
+    and @offices[floor - 1].sign.fits(form)
+    and every above in floor..@offices.size { not @offices[above].sign.fits(form) }
+}
+
+pub fn Directory.floor_of(self, form: Form) -> Int {
+  // Every possible form belongs to exactly one floor.
+  claim never panics
+  claim @belongs(form, result)
+  claim every floor: Int {
+    if @belongs(form, floor) { floor == result }
+  }
+
+  highest = @offices.find_last_where(office => office.sign.fits(form))
+    else panic("floor 1 takes everything")
+  highest + 1
+}
+
+pub fn Directory.cases(self, floor: Int) -> List<Form> {
+  claim every form: Form { result.has(form) == (@floor_of(form) == floor) }
+
+  all_forms().filter(form => @floor_of(form) == floor)
+}
+
+// Another form that goes to the same office, if there is one.
+fn Directory.neighbor_of(self, form: Form) -> Form? {
+  @cases(@floor_of(form)).first_where(other => other != form)
+}
+
+// An office with a single case has no proper share to give away.
+pub fn Directory.can_divide(self, form: Form) -> Bool {
+  claim result == any other: Form { other != form and @floor_of(other) == @floor_of(form) }
+
+  @neighbor_of(form) is not none
+}
+
+// Whether an office with this sign would take the form and leave something of its old office's.
+pub fn Directory.permits(self, sign: Sign, form: Form) -> Bool {
+  floor = @floor_of(form)
+  sign.fits(form)
+    and sign.is_within(@office_on(floor).sign)
+    and @cases(floor).any(other => not sign.fits(other))
+}
+
+// Opens an office for a form that was mishandled, and returns its floor. It gets the sign that was
+// proposed if that's permitted, and otherwise one that is.
+pub fn Directory.open_office(edit self, mishandled: Form, proposed: Sign) -> Int {
+  proved require @can_divide(mishandled)
+
+  spec relieved = old @floor_of(mishandled)
+  claim @floors() == old @floors() + 1 and result == relieved + 1
+
+  // The old offices are all still there, and those above the new one have moved up a floor.
+  claim every at in 0..relieved { @offices[at] == (old @offices)[at] }
+  claim every at in relieved..old @floors() { @offices[at + 1] == (old @offices)[at] }
+
+  // The new office takes the mishandled form, and the old one keeps at least one of its cases.
+  claim @floor_of(mishandled) == result
+  claim any kept: Form {
+    (old self).floor_of(kept) == relieved and @floor_of(kept) == relieved
+  }
+
+  // No other office gains or loses a case.
+  claim every form: Form {
+    follows_its_office((old self).floor_of(form), @floor_of(form), relieved)
+  }
+
+  floor = @floor_of(mishandled)
+  sign = if @permits(proposed, mishandled) { proposed } else { @plain_sign_for(mishandled) }
+  @offices.insert(floor, Office { id: @offices.size, sign })
+  floor + 1
+}
+
+spec fn follows_its_office(was: Int, now: Int, relieved: Int) -> Bool {
+  if was < relieved {
+    now == was
+  } else if was > relieved {
+    now == was + 1
+  } else {
+    now == was or now == was + 1
+  }
+}
+
+fn Directory.plain_sign_for(self, form: Form) -> Sign {
+  proved require @can_divide(form)
+  claim @permits(result, form)
+
+  neighbor = @neighbor_of(form) else panic("the office can be divided")
+  @office_on(@floor_of(form)).sign.telling_apart(form, neighbor)
+}
