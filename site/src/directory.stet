@@ -78,29 +78,35 @@ pub fn Directory.permits(self, sign: Sign, form: Form) -> Bool {
 // proposed if that's permitted, and otherwise one that is.
 pub fn Directory.open_office(edit self, mishandled: Form, proposed: Sign) -> Int {
   proved require @can_divide(mishandled)
-
-  spec relieved = old @floor_of(mishandled)
-  claim @floors() == old @floors() + 1 and result == relieved + 1
-
-  // The old offices are all still there, and those above the new one have moved up a floor.
-  claim every at in 0..relieved { @offices[at] == (old @offices)[at] }
-  claim every at in relieved..old @floors() { @offices[at + 1] == (old @offices)[at] }
-
-  // The new office takes the mishandled form, and the old one keeps at least one of its cases.
-  claim @floor_of(mishandled) == result
-  claim any kept: Form {
-    (old self).floor_of(kept) == relieved and @floor_of(kept) == relieved
-  }
-
-  // No other office gains or loses a case.
-  claim every form: Form {
-    follows_its_office((old self).floor_of(form), @floor_of(form), relieved)
-  }
+  claim @grew_from(old self, mishandled)
+  claim result == @floor_of(mishandled)
 
   floor = @floor_of(mishandled)
   sign = if @permits(proposed, mishandled) { proposed } else { @plain_sign_for(mishandled) }
+  spec kept = @cases(floor).first_where(form => not sign.fits(form)) else mishandled
+  prove @floor_of(kept) == floor and not sign.fits(kept)
   @offices.insert(floor, Office { id: @offices.size, sign })
+  prove @floor_of(kept) == floor
   floor + 1
+}
+
+// What must come of a mistake.
+pub spec fn Directory.grew_from(self, earlier: Directory, mishandled: Form) -> Bool {
+  relieved = earlier.floor_of(mishandled)
+
+  @floors() == earlier.floors() + 1
+    // The old offices are all still there, and those above the new one have moved up a floor.
+    and (every at in 0..relieved { @offices[at] == earlier.offices[at] })
+    and (every at in relieved..earlier.floors() { @offices[at + 1] == earlier.offices[at] })
+    // The new office takes the mishandled form, and the old one keeps at least one of its cases.
+    and @floor_of(mishandled) == relieved + 1
+    and (any kept: Form {
+      earlier.floor_of(kept) == relieved and @floor_of(kept) == relieved
+    })
+    // No other office gains or loses a case.
+    and (every form: Form {
+      follows_its_office(earlier.floor_of(form), @floor_of(form), relieved)
+    })
 }
 
 spec fn follows_its_office(was: Int, now: Int, relieved: Int) -> Bool {

@@ -1,0 +1,155 @@
+// One day at the desk: who is waiting, and what comes of sending them somewhere.
+import random
+import ./directory { Directory, Office }
+import ./forms { Form, all_forms }
+import ./planning
+
+pub const lobby_capacity = 10
+
+// `looks` is a seed for how the visitor is drawn and what they say.
+pub data Visitor { key id: Int, form: Form, looks: Int, times_misdirected: Int = 0 }
+
+// The ministry is complete once every form has an office to itself.
+pub type Ending = overflowed | complete
+
+// The floors here are numbered as they were when the visitor was sent. `reissued` counts the
+// visitors who were given a fresh form.
+pub data Mistake {
+  form: Form,
+  sent_to: Int,
+  belonged_on: Int,
+  relieved: Office,
+  opened: Office,
+  reissued: Int,
+}
+
+pub type Verdict = right | wrong(Mistake)
+
+pub type Game {
+  pub readonly directory: Directory = Directory(),
+  pub readonly lobby: List<Visitor> = [],
+  pub readonly arrived: Int = 0,
+  pub readonly directed: Int = 0,
+  pub readonly mistakes: Int = 0,
+  pub readonly streak: Int = 0,
+  pub readonly ending: Ending? = none,
+}
+  // Every mistake has built an office, and nothing else has.
+  claim @directory.floors() == 3 + @mistakes
+  // Whoever is sent wrong next, there's a proper share for the new office to take.
+  claim @ending == :complete or every visitor in @lobby { @directory.can_divide(visitor.form) }
+  // The only way out of the lobby is to be sent to the right floor.
+  claim @arrived == @directed + @lobby.size
+  claim (@ending == :overflowed) == (@lobby.size > lobby_capacity)
+  claim if @ending == :complete {
+    every form: Form { not @directory.can_divide(form) }
+  }
+
+// The first visitors are one for each floor, and then one who fits two signs.
+const first_forms = [
+  Form { color: :blue, stamp: :approved, subject: :hats },
+  Form { color: :yellow, stamp: :urgent, subject: :geese },
+  Form { color: :pink, stamp: :secret, subject: :cheese },
+  Form { color: :blue, stamp: :void, subject: :geese },
+]
+
+pub fn Game.new() -> Game { Game {} }
+
+pub fn Game.place_of(self, id: Int) -> Size? { @lobby.find_where(visitor => visitor.id == id) }
+
+// Lets in one more visitor, who may be one too many.
+pub fn Game.admit(edit self, luck: Int) {
+  claim if old @ending is none {
+    @lobby.size == old @lobby.size + 1
+  } else {
+    identical(self, old self)
+  }
+
+  claim @directory == old @directory
+
+  if @ending is not none { return }
+
+  @lobby.push(Visitor { id: @arrived, form: @next_form(luck), looks: luck })
+  @arrived += 1
+  if @lobby.size > lobby_capacity { @ending = :overflowed }
+}
+
+fn Game.next_form(self, luck: Int) -> Form {
+  if first_forms.get(@arrived) is some(form) and @directory.can_divide(form) { return form }
+  draw_form(@directory, luck) else panic("the ministry isn't complete")
+}
+
+// Sends the visitor at a place in the line to a floor.
+pub fn Game.send(edit self, place: Size, floor: Int, luck: Int) -> Verdict {
+  require @ending is none and place < @lobby.size
+
+  // The visitor is judged by the directory as it is now, whatever it said when they came in.
+  spec form = (old @lobby)[place].form
+  claim (result is :right) == (floor == (old @directory).floor_of(form))
+  claim if result is :right {
+    @directory == old @directory and @lobby == (old @lobby)[..place] + (old @lobby)[place + 1..]
+  } else {
+    @directory.grew_from(old @directory, form) and @lobby.size == old @lobby.size
+  }
+
+  claim @arrived == old @arrived
+
+  visitor = @lobby[place]
+  belonged_on = @directory.floor_of(visitor.form)
+  _ = @lobby.remove(place)
+  if floor == belonged_on {
+    @directed += 1
+    @streak += 1
+    return :right
+  }
+
+  proposed = planning.propose_sign(@directory, visitor.form, luck)
+  new_floor = @directory.open_office(visitor.form, proposed)
+  @mistakes += 1
+  @streak = 0
+  @lobby.push(Visitor { ..visitor, times_misdirected: visitor.times_misdirected + 1 })
+  reissued = @lobby.count(it => not @directory.can_divide(it.form))
+  if not reissue_forms(edit @lobby, @directory, luck) { @ending = :complete }
+
+  :wrong(Mistake {
+    form: visitor.form,
+    sent_to: floor,
+    belonged_on,
+    relieved: @directory.office_on(belonged_on),
+    opened: @directory.office_on(new_floor),
+    reissued,
+  })
+}
+
+// A form with an office to itself couldn't be mishandled without breaking a rule, so it goes by
+// mail, and its holder is given another. Returns false if there are none left to give.
+fn reissue_forms(edit lobby: List<Visitor>, directory: Directory, luck: Int) -> Bool {
+  claim lobby.size == old lobby.size
+  claim if result {
+    every visitor in lobby { directory.can_divide(visitor.form) }
+  } else {
+    every form: Form { not directory.can_divide(form) }
+  }
+
+  for edit visitor in lobby {
+    if directory.can_divide(visitor.form) { continue }
+    visitor.form = draw_form(directory, luck +% visitor.id) else return false
+  }
+
+  true
+}
+
+// Each office that takes visitors is equally likely, so that a small exception comes up as often
+// as a broad rule.
+fn draw_form(directory: Directory, luck: Int) -> Form? {
+  claim if result is some(form) { directory.can_divide(form) }
+  claim if result is none {
+    every form: Form { not directory.can_divide(form) }
+  }
+
+  var dice = random.new(luck)
+  in_person = all_forms().filter(form => directory.can_divide(form))
+  if in_person.is_empty() { return none }
+  weights = in_person.map(form => 1.0 / F64(directory.cases(directory.floor_of(form)).size))
+  in_person[dice.weighted(weights) else panic("every form has some weight")]
+}

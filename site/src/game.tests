@@ -1,0 +1,63 @@
+fn game_with(visitors: Int) -> Game {
+  var game = Game()
+  for luck in 0..visitors { game.admit(luck) }
+  game
+}
+
+fn Game.misdirect(edit self, place: Size, luck: Int) -> Mistake {
+  floor = @directory.floor_of(@lobby[place].form) % @directory.floors() + 1
+  :wrong(mistake) = @send(place, floor, luck) else panic("that was the wrong floor")
+  mistake
+}
+
+test "a visitor who is sent right leaves, and nothing is built" {
+  var game = game_with(4)
+  for floor in [2, 3, 1, 3] { expect game.send(0, floor, 0) == :right }
+  expect (game.lobby.size, game.directed, game.streak, game.directory.floors()) == (0, 4, 4, 3)
+}
+
+test "a visitor who is sent wrong rejoins the line, and now belongs to the new office" {
+  var game = game_with(3)
+  _ = game.send(2, 1, 0)
+  mistake = game.misdirect(0, 0)
+  expect (mistake.sent_to, mistake.belonged_on, mistake.relieved.id, mistake.opened.id)
+    == (3, 2, 1, 3)
+  expect game.lobby.map(visitor => (visitor.id, visitor.times_misdirected)) == [(1, 0), (0, 1)]
+  expect game.streak == 0
+  expect game.send(1, 3, 0) == :right
+}
+
+test "a waiting visitor is judged by the directory in force when they're sent" {
+  var game = game_with(2)
+  _ = game.misdirect(0, 0)
+
+  // Geese were on three when this visitor came in.
+  floor = each(3, 4)
+  expect (game.send(0, floor, 0) == :right) == (floor == 4)
+}
+
+test "the eleventh visitor overflows the lobby, and then the doors are shut" {
+  expect game_with(10).ending is none
+  expect game_with(11).ending == :overflowed
+  expect game_with(15).lobby.size == 11
+}
+
+test "whoever holds a form that gets an office to itself is given another" {
+  var game = game_with(2)
+  goose = game.lobby[1].form
+  expect List.filled_by(3, luck => game.misdirect(1, luck).reissued) == [0, 0, 1]
+  expect game.lobby[0].form == first_forms[0] and game.lobby[1].form != goose
+}
+
+test "the ministry is complete after 93 mistakes" {
+  var game = game_with(1)
+  while game.ending is none { _ = game.misdirect(0, game.mistakes) }
+  expect game.ending == :complete and game.mistakes == 93
+}
+
+test "each office gets about as many visitors, whatever its size" {
+  directory = Directory()
+  floors =
+    List.filled_by(300, luck => draw_form(directory, luck).map(form => directory.floor_of(form)))
+  for floor in 1..=3 { expect 75 <= floors.count(it => it == floor) <= 125 }
+}
