@@ -1,0 +1,72 @@
+#tower {
+  grid-area: tower;
+  container-type: size;
+  display: flex;
+  flex-direction: column;
+  overflow: hidden auto;
+  scrollbar-width: thin;
+}
+
+/* The floors shrink so that they all show, until they'd be too small to read. Then they scroll. */
+.floors {
+  --row: clamp(30px, (100cqh - 12px) / (var(--floors) + 1.3), min(104px, 11cqw));
+  --building: min(46cqw, 420px);
+  margin-top: auto;
+  padding-top: 8px;
+}
+
+.top, .floor {
+  display: grid;
+  grid-template: 100% / minmax(0, 1fr) var(--building);
+  align-items: stretch;
+  gap: 0;
+  width: 100%;
+}
+
+.top { height: calc(var(--row) * 1.3) }
+.floor { height: var(--row); min-height: 0; padding: 0; border: 0; border-radius: 0; background: none }
+
+hgroup {
+  align-self: end;
+  display: flex;
+  flex-wrap: wrap;
+  align-items: baseline;
+  justify-content: space-between;
+  gap: 0 12px;
+  padding: 6px 12px;
+  border-radius: 10px 10px 0 0;
+  background: var(--brass);
+}
+
+h2 { margin: 0; font-size: 1rem; letter-spacing: 0.12em; text-transform: uppercase }
+hgroup p { margin: 0; color: var(--ink); font-size: 0.85rem; font-weight: 700 }
+
+.plate {
+  display: flex;
+  align-items: center;
+  gap: 10px;
+  padding: 0 8px;
+  border: solid var(--brass);
+  border-width: 0 4px 1px;
+  background: var(--baize);
+  color: var(--paper);
+  text-align: start;
+  white-space: normal;
+}
+
+.floor-number {
+  flex: 0 0 30px;
+  color: var(--brass);
+  font: 700 clamp(17px, var(--row) * 0.42, 36px) / 1 var(--font-heading);
+  text-align: center;
+}
+
+/* Each part of a form has a column of its own, so that the eye can run down it. */
+.symbols { display: flex; gap: 3px; font-size: clamp(20px, var(--row) * 0.5, 28px) }
+.symbols > span { display: flex; align-items: center; justify-content: center; width: 1.5em; height: 1.3em; border-radius: 3px; background: #0003 }
+.symbols :global(svg) { flex: 0 1 auto; min-width: 0 }
+.stamps { color: #ff9d8a }
+
+.lettering { display: flex; flex: 1; flex-direction: column; min-width: 0; line-height: 1.08 }
+.sign { font-size: clamp(12px, var(--row) * 0.3, 19px); font-weight: 700 }
+.name { color: #c3d3c5; font: italic clamp(11px, var(--row) * 0.26, 16px) / 1.15 var(--font-heading) }
