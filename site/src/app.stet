@@ -4,6 +4,6 @@ import ./tower { Tower }
 view Page() {
   <main class="light">
     <header><h1>"The Ministry of Directions"</h1></header>
-    <Tower directory={Directory()}/>
+    <Tower directory={Directory()} architect={0}/>
   </main>
 }

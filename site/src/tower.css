@@ -70,3 +70,5 @@ hgroup p { margin: 0; color: var(--ink); font-size: 0.85rem; font-weight: 700 }
 .lettering { display: flex; flex: 1; flex-direction: column; min-width: 0; line-height: 1.08 }
 .sign { font-size: clamp(12px, var(--row) * 0.3, 19px); font-weight: 700 }
 .name { color: #c3d3c5; font: italic clamp(11px, var(--row) * 0.26, 16px) / 1.15 var(--font-heading) }
+
+.drawing { justify-self: center; width: min(100%, var(--row) * 4.83); height: 100%; overflow: visible; pointer-events: none }
