@@ -1,9 +1,13 @@
-import ./directory { Directory }
+import ./day
+import ./desk { Desk }
+import ./lobby { Lobby }
 import ./tower { Tower }
 
 view Page() {
   <main class="light">
     <header><h1>"The Ministry of Directions"</h1></header>
-    <Tower directory={Directory()} architect={0}/>
+    <Desk/>
+    <Tower directory={day.game.directory} architect={day.architect}/>
+    <Lobby/>
   </main>
 }

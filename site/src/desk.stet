@@ -1,0 +1,33 @@
+// The papers on the player's desk.
+import ./art/symbols { StampSymbol, SubjectSymbol, paper_of }
+import ./day
+import ./forms { Form }
+import ./remarks
+
+pub view Desk() {
+  <section class="desk" aria-label="Your desk">
+    <div class="blotter" aria-live="polite">
+      if day.at_desk is some(visitor) {
+        <Paper key={visitor.id} form={visitor.form}/>
+        <p class="remark">"“{remarks.remark_of(visitor)}”"</p>
+      } else {
+        <p class="lull">"Nobody is waiting. Enjoy it."</p>
+      }
+    </div>
+  </section>
+}
+
+view Paper(form: Form) {
+  <div class="paper" style.background-color={paper_of(form.color)}>
+    <h2>"Request for Attention"</h2>
+    <dl>
+      <div><dt>"Color"</dt><dd>{form.color.name}</dd></div>
+      <div>
+        <dt>"Stamp"</dt><dd class="stamp"><StampSymbol stamp={form.stamp}/>{form.stamp.label}</dd>
+      </div>
+      <div>
+        <dt>"Subject"</dt><dd><SubjectSymbol subject={form.subject}/>{form.subject.label}</dd>
+      </div>
+    </dl>
+  </div>
+}

@@ -1,0 +1,48 @@
+// The lobby, where visitors wait in line.
+import ./art/people { Figure }
+import ./day
+import ./game { Visitor, lobby_capacity }
+
+pub view Lobby() {
+  <section class="lobby" aria-label="Lobby">
+    <Counter/>
+    <div class="line">
+      for place in 0..lobby_capacity {
+        <span class="spot" style.--place="{place}" aria-hidden="true">"{place + 1}"</span>
+      }
+      <span class="door" style.--place="{lobby_capacity}">
+        <span>"Max. {lobby_capacity}"</span>
+      </span>
+      for place, visitor in day.game.lobby { <InLine visitor={visitor} place={place}/> }
+    </div>
+  </section>
+}
+
+view InLine(visitor: Visitor, place: Int) {
+  <button
+    id="visitor-{visitor.id}"
+    class="plain visitor"
+    style.--place="{place}"
+    aria-label="Visitor {place + 1}, with {visitor.form.words()}"
+    aria-pressed={day.at_desk?.id == visitor.id}
+    on.click={day.choose(visitor.id)}
+  >
+    <Figure visitor={visitor}/>
+  </button>
+}
+
+view Counter() {
+  <svg class="counter" viewBox="0 0 150 110" preserveAspectRatio="xMaxYMax meet" aria-hidden="true">
+    <g stroke="currentColor" stroke-width="1.5" stroke-linejoin="round" stroke-linecap="round">
+      <path d="M46 64a24 22 0 0 1 48 0z" fill="#a8322a"/>
+      <circle cx="70" cy="29" r="16" fill="#e8b48a"/>
+      <path d="M54 22 51 7h37l-2 10 9 5z" fill="#a8322a"/>
+      <path d="M64 29h6m6 0h6M69 38h8"/>
+      <path d="M10 64V34h26v30zm0-6h26m-26-6h26m-26-6h26m-26-6h26" fill="#fbf5e4"/>
+      <path d="M110 64a11 11 0 0 1 22 0zm11-11v-4m-3 0h6" fill="#e3b955"/>
+      <path d="M6 70h138v39H6zM2 64h146v6H2z" fill="#7a4a32"/>
+      <rect x="24" y="79" width="102" height="20" rx="2" fill="#e3b955"/>
+    </g>
+    <text x="75" y="93.5" text-anchor="middle" fill="currentColor">"DIRECTIONS"</text>
+  </svg>
+}
