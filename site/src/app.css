@@ -25,3 +25,8 @@ header {
 }
 
 h1 { margin: 0 auto 0 0; font-size: 1.45rem; letter-spacing: 0.02em }
+
+.tallies { display: flex; gap: 22px; margin: 0 }
+.tallies div { display: flex; align-items: baseline; gap: 7px }
+.tallies dt { color: #c3d3c5; font-size: 0.72rem; letter-spacing: 0.1em; text-transform: uppercase }
+.tallies dd { margin: 0; color: var(--brass); font: 700 1.45rem var(--font-heading); white-space: nowrap }

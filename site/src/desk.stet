@@ -2,10 +2,12 @@
 import ./art/symbols { StampSymbol, SubjectSymbol, paper_of }
 import ./day
 import ./forms { Form }
+import ./memo { Memo }
 import ./remarks
 
 pub view Desk() {
   <section class="desk" aria-label="Your desk">
+    <Memo/>
     <div class="blotter" aria-live="polite">
       if day.at_desk is some(visitor) {
         <Paper key={visitor.id} form={visitor.form}/>

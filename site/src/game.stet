@@ -12,16 +12,8 @@ pub data Visitor { key id: Int, form: Form, looks: Int, times_misdirected: Int =
 // The ministry is complete once every form has an office to itself.
 pub type Ending = overflowed | complete
 
-// The floors here are numbered as they were when the visitor was sent. `reissued` counts the
-// visitors who were given a fresh form.
-pub data Mistake {
-  form: Form,
-  sent_to: Int,
-  belonged_on: Int,
-  relieved: Office,
-  opened: Office,
-  reissued: Int,
-}
+// `reissued` counts the visitors who were given a fresh form.
+pub data Mistake { form: Form, belonged_on: Int, opened: Office, reissued: Int }
 
 pub type Verdict = right | wrong(Mistake)
 
@@ -113,9 +105,7 @@ pub fn Game.send(edit self, place: Size, floor: Int, luck: Int) -> Verdict {
 
   :wrong(Mistake {
     form: visitor.form,
-    sent_to: floor,
     belonged_on,
-    relieved: @directory.office_on(belonged_on),
     opened: @directory.office_on(new_floor),
     reissued,
   })

@@ -20,8 +20,7 @@ test "a visitor who is sent wrong rejoins the line, and now belongs to the new o
   var game = game_with(3)
   _ = game.send(2, 1, 0)
   mistake = game.misdirect(0, 0)
-  expect (mistake.sent_to, mistake.belonged_on, mistake.relieved.id, mistake.opened.id)
-    == (3, 2, 1, 3)
+  expect (mistake.form, mistake.belonged_on, mistake.opened.id) == (first_forms[0], 2, 3)
   expect game.lobby.map(visitor => (visitor.id, visitor.times_misdirected)) == [(1, 0), (0, 1)]
   expect game.streak == 0
   expect game.send(1, 3, 0) == :right

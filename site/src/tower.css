@@ -72,3 +72,38 @@ hgroup p { margin: 0; color: var(--ink); font-size: 0.85rem; font-weight: 700 }
 .name { color: #c3d3c5; font: italic clamp(11px, var(--row) * 0.26, 16px) / 1.15 var(--font-heading) }
 
 .drawing { justify-self: center; width: min(100%, var(--row) * 4.83); height: 100%; overflow: visible; pointer-events: none }
+
+.floor { position: relative; cursor: pointer }
+.floor:focus-visible { z-index: 1; outline-offset: -3px }
+.newest { animation: wedge-in 0.55s cubic-bezier(0.3, 1.5, 0.6, 1) }
+.newest .plate { overflow: hidden; animation: fresh-paint 3s ease-in }
+.newest .drawing { animation: slide-in 0.55s ease-out }
+
+@media (hover: hover) {
+  .floor:hover .plate { background: #2f5a52 }
+}
+
+/* The last visitor steps into the floor that they were sent to, which stamps its answer. */
+.trip {
+  position: absolute;
+  inset: auto 0 0 auto;
+  z-index: 1;
+  display: flex;
+  align-items: center;
+  justify-content: center;
+  width: var(--building);
+  height: max(80%, 52px);
+  opacity: 0;
+  pointer-events: none;
+  animation: linger 1.3s;
+}
+
+.trip :global(svg) { width: auto; height: 100% }
+.answer { padding: 2px 8px; border: 4px double; background: white; color: #1d6b3a; font: 700 1rem var(--font-typed); text-transform: uppercase; rotate: -7deg; animation: thump 0.18s ease-in }
+.answer.refused { color: var(--red-tape) }
+
+@keyframes wedge-in { from { height: 0 } }
+@keyframes slide-in { from { translate: 100% 0 } }
+@keyframes fresh-paint { from { background: var(--red-tape) } }
+@keyframes linger { 0%, 70% { opacity: 1 } }
+@keyframes thump { from { scale: 2.2; opacity: 0 } }

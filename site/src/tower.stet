@@ -1,41 +1,68 @@
 // The tower is its own directory: each floor has its sign beside it.
 import ./art/building { Roof, Story, reach, roof_height, story_height }
+import ./art/people { Figure }
 import ./art/symbols { ColorSymbol, StampSymbol, SubjectSymbol }
-import ./directory { Directory, Office }
+import ./day { Trip }
+import ./directory { Office }
 import ./planning
 import ./signs { Sign }
 
-pub view Tower(directory: Directory, architect: Int) {
+pub view Tower() {
+  live floors = day.game.directory.floors()
+
   <section id="tower" aria-label="Directory">
-    <div class="floors" style.--floors="{directory.floors()}">
+    <div class="floors" style.--floors="{@floors}">
       <div class="top">
         <hgroup>
           <h2>"Directory"</h2>
           <p>"Read down. The first sign that fits wins."</p>
         </hgroup>
         <Drawing height={roof_height}>
-          <Roof top={directory.office_on(directory.floors())} architect={architect}/>
+          <Roof top={day.game.directory.office_on(@floors)} architect={day.architect}/>
         </Drawing>
       </div>
-      for at, office in directory.offices.reversed() {
-        <Floor office={office} floor={directory.floors() - at} architect={architect}/>
+      for at, office in day.game.directory.offices.reversed() {
+        <Floor office={office} floor={@floors - at}/>
       }
     </div>
   </section>
 }
 
-view Floor(office: Office, floor: Int, architect: Int) {
-  <button id="floor-{floor}" class="plain floor" aria-label="Floor {floor}: {office.sign.words()}">
+view Floor(office: Office, floor: Int) {
+  live is_by_mail = day.game.directory.cases(floor).size == 1
+
+  <button
+    id="floor-{floor}"
+    class="plain floor"
+    aria-label="Floor {floor}: {office.sign.words()}"
+    class.newest={day.last_mistake?.opened.id == office.id}
+    on.click={day.send_from_desk(floor)}
+  >
     <span class="plate">
       <span class="floor-number">"{floor}"</span>
       <Symbols sign={office.sign}/>
       <span class="lettering">
         <span class="sign">{office.sign.words()}</span>
-        <span class="name">{planning.name_of(office)}</span>
+        <span class="name">
+          {planning.name_of(office)}
+          if @is_by_mail { " (by mail only)" }
+        </span>
       </span>
     </span>
-    <Drawing height={story_height}><Story office={office} architect={architect}/></Drawing>
+    <Drawing height={story_height}><Story office={office} architect={day.architect}/></Drawing>
+    if day.last_trip is some(trip) and trip.office_id == office.id {
+      <Arrival key={day.game.directed + day.game.mistakes} trip={trip}/>
+    }
   </button>
+}
+
+view Arrival(trip: Trip) {
+  <span class="trip">
+    <Figure visitor={trip.visitor}/>
+    <span class="answer" class.refused={not trip.was_right}>
+      if trip.was_right { "Received" } else { "Not here" }
+    </span>
+  </span>
 }
 
 view Drawing(height: Int, children: view()) {

@@ -1,0 +1,20 @@
+.tray { min-height: 0; margin: -6px; padding: 6px; overflow: hidden auto; scrollbar-width: thin }
+
+.memo {
+  display: grid;
+  gap: 6px;
+  padding: 10px 14px 12px;
+  border-top: 6px solid var(--red-tape);
+  background: var(--paper);
+  box-shadow: 3px 3px 0 #2b283333;
+  font: 0.95rem / 1.28 var(--font-heading);
+  animation: arrive 0.45s ease-out;
+}
+
+h2 { margin: 0; color: var(--red-tape); font: 700 0.9rem var(--font-typed); letter-spacing: 0.06em; text-transform: uppercase }
+p { margin: 0 }
+.aside { color: #625b57; font-size: 0.92em; font-style: italic }
+
+@keyframes arrive {
+  from { translate: -100% 0; rotate: -6deg }
+}

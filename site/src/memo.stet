@@ -1,0 +1,42 @@
+// The ministry's latest word to the player.
+import ./day
+import ./game { Mistake, lobby_capacity }
+import ./planning { name_of }
+
+pub view Memo() {
+  <div class="tray" role="status">
+    if day.last_mistake is some(mistake) {
+      <NewOffice key={mistake.opened.id} mistake={mistake}/>
+    } else {
+      <Welcome/>
+    }
+  </div>
+}
+
+view Welcome() {
+  <article class="memo">
+    <h2>"To the new clerk"</h2>
+    <p><strong>"Drag each visitor to their floor,"</strong>" or just press the floor."</p>
+    <p>"If you send anyone wrong, we'll build a new department to prevent confusion."</p>
+    <p class="aside">"The lobby holds {lobby_capacity}. Kindly don't let it overflow."</p>
+  </article>
+}
+
+view NewOffice(mistake: Mistake) {
+  live floor = mistake.belonged_on + 1
+
+  <article class="memo">
+    <h2>"Memorandum No. {day.game.mistakes}"</h2>
+    <p class="finding">"That was {mistake.form.words()}. It belonged on {mistake.belonged_on}."</p>
+    <p class="remedy">
+      "So the {name_of(mistake.opened)} opens on {@floor}, for: "
+      <strong>"{mistake.opened.sign.words()}."</strong>
+    </p>
+    if @floor < day.game.directory.floors() { <p class="aside">"Everyone above moves up one."</p> }
+    if mistake.reissued > 0 {
+      <p class="aside">
+        "A form with its own office goes by mail, so {mistake.reissued.with_noun("visitor has", "visitors have")} a new one."
+      </p>
+    }
+  </article>
+}

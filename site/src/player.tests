@@ -1,0 +1,37 @@
+// Plays as a person would, knowing only the words that are on the page.
+import test_tabs { BrowserTab, css, wait }
+
+const kinds: List<List<Text>> = [
+  ["blue", "pink", "yellow", "green"],
+  ["urgent", "approved", "void", "secret"],
+  ["geese", "hats", "cheese", "ghosts", "umbrellas", "the moon"],
+]
+
+fn seems_to_fit(sign: Str, form: [Text]) -> Bool {
+  kinds.all(kind => {
+    named = kind.filter(word => sign.lower_ascii().contains(word))
+    named.is_empty() or named.any(word => form.has(word))
+  })
+}
+
+// Reads down the directory for the first sign that fits the form on the desk.
+pub fn right_floor(tab: BrowserTab) -> Int {
+  form = tab.texts(css(".paper dd")).map(word => word.lower_ascii())
+  row = tab.texts(css(".sign")).find_where(sign => seems_to_fit(sign, form))
+    else panic("no sign fits")
+  tab.texts(css(".floor-number"))[row].to_int() else panic("that isn't a floor")
+}
+
+pub fn press_floor(tab: BrowserTab, floor: Int) {
+  tab.click(css("#floor-{floor}"))
+  wait(400ms)
+}
+
+pub fn send_right(tab: BrowserTab) { press_floor(tab, right_floor(tab)) }
+
+pub fn send_wrong(tab: BrowserTab) {
+  press_floor(tab, if right_floor(tab) == 1 { 2 } else { 1 })
+}
+
+// The numbers of visitors directed, of floors, and of visitors waiting.
+pub fn tallies(tab: BrowserTab) -> List<Text> { tab.texts(css(".tallies dd")) }
