@@ -1,3 +1,4 @@
+import ./carrying { Carried }
 import ./day
 import ./desk { Desk }
 import ./game { lobby_capacity }
@@ -5,11 +6,12 @@ import ./lobby { Lobby }
 import ./tower { Tower }
 
 view Page() {
-  <main class="light">
+  <main class="light" on.pointerup={carrying.drop(event)} on.pointercancel={carrying.put_back()}>
     <header><h1>"The Ministry of Directions"</h1><Tallies/></header>
     <Desk/>
     <Tower/>
     <Lobby/>
+    <Carried/>
   </main>
 }
 

@@ -7,6 +7,8 @@
   box-shadow: 5px 5px 0 #2b283333;
   font-family: var(--font-typed);
   rotate: -1.5deg;
+  cursor: grab;
+  touch-action: none;
   animation: hand-over 0.18s ease-out;
 }
 

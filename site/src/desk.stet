@@ -1,5 +1,6 @@
 // The papers on the player's desk.
 import ./art/symbols { StampSymbol, SubjectSymbol, paper_of }
+import ./carrying
 import ./day
 import ./forms { Form }
 import ./memo { Memo }
@@ -10,7 +11,12 @@ pub view Desk() {
     <Memo/>
     <div class="blotter" aria-live="polite">
       if day.at_desk is some(visitor) {
-        <Paper key={visitor.id} form={visitor.form}/>
+        <Paper
+          key={visitor.id}
+          form={visitor.form}
+          on.pointerdown={carrying.grab(visitor.id, event)}
+          on.pointermove={carrying.follow(event)}
+        />
         <p class="remark">"“{remarks.remark_of(visitor)}”"</p>
       } else {
         <p class="lull">"Nobody is waiting. Enjoy it."</p>
@@ -19,8 +25,8 @@ pub view Desk() {
   </section>
 }
 
-view Paper(form: Form) {
-  <div class="paper" style.background-color={paper_of(form.color)}>
+view Paper(form: Form, ...div) {
+  <div class="paper" style.background-color={paper_of(form.color)} ...>
     <h2>"Request for Attention"</h2>
     <dl>
       <div><dt>"Color"</dt><dd>{form.color.name}</dd></div>

@@ -44,12 +44,14 @@
   border: 0;
   background: none;
   cursor: grab;
+  touch-action: none;
   transition: left 0.3s ease-out;
   animation: walk-in 0.7s ease-out;
 }
 
 .visitor[aria-pressed="true"] { background: radial-gradient(closest-side, #fff 45%, #fff0) }
 .visitor[aria-pressed="true"]::before { content: "▼" / ""; position: absolute; inset: -8px 0 auto; color: var(--red-tape); text-align: center }
+.visitor.lifted { opacity: 0.25 }
 .visitor :global(svg) { width: 100%; height: 100%; transform-origin: bottom; animation: waddle 0.23s 3 }
 
 @keyframes walk-in {

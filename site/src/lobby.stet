@@ -1,5 +1,6 @@
 // The lobby, where visitors wait in line.
 import ./art/people { Figure }
+import ./carrying
 import ./day
 import ./game { Visitor, lobby_capacity }
 
@@ -25,7 +26,10 @@ view InLine(visitor: Visitor, place: Int) {
     style.--place="{place}"
     aria-label="Visitor {place + 1}, with {visitor.form.words()}"
     aria-pressed={day.at_desk?.id == visitor.id}
+    class.lifted={carrying.lifted?.id == visitor.id}
     on.click={day.choose(visitor.id)}
+    on.pointerdown={carrying.grab(visitor.id, event)}
+    on.pointermove={carrying.follow(event)}
   >
     <Figure visitor={visitor}/>
   </button>

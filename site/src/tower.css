@@ -107,3 +107,6 @@ hgroup p { margin: 0; color: var(--ink); font-size: 0.85rem; font-weight: 700 }
 @keyframes fresh-paint { from { background: var(--red-tape) } }
 @keyframes linger { 0%, 70% { opacity: 1 } }
 @keyframes thump { from { scale: 2.2; opacity: 0 } }
+
+#tower .target { background: linear-gradient(90deg, #fffb 80%, #fff0) }
+#tower .target .plate { background: #44756b; box-shadow: inset 0 0 0 3px var(--paper) }

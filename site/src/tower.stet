@@ -2,6 +2,7 @@
 import ./art/building { Roof, Story, reach, roof_height, story_height }
 import ./art/people { Figure }
 import ./art/symbols { ColorSymbol, StampSymbol, SubjectSymbol }
+import ./carrying
 import ./day { Trip }
 import ./directory { Office }
 import ./planning
@@ -35,6 +36,7 @@ view Floor(office: Office, floor: Int) {
     id="floor-{floor}"
     class="plain floor"
     aria-label="Floor {floor}: {office.sign.words()}"
+    class.target={carrying.target == floor}
     class.newest={day.last_mistake?.opened.id == office.id}
     on.click={day.send_from_desk(floor)}
   >

@@ -1,0 +1,82 @@
+import test_tabs { BrowserTab, css, open_tab, wait }
+import ./player { send_wrong, tallies }
+
+with test_tabs
+
+fn pick_up(tab: BrowserTab, visitor: Str) {
+  wait(1s)
+  tab.hover(css(visitor))
+  tab.pointer_down()
+}
+
+test "anyone in line can be dragged to a floor, which lights up under them" {
+  tab = open_tab("/")
+  pick_up(tab, "#visitor-1")
+  tab.point_at(css("#floor-3"), 700, 30)
+  wait(50ms)
+  expect tab.is_visible(css(".carried"))
+  expect tab.texts(css(".target .sign")) == ["Anything about geese"]
+  expect tab.texts(css(".paper dd")) == ["yellow", "Urgent", "geese"]
+
+  tab.pointer_up()
+  expect tallies(tab) == ["1", "3", "2/10"]
+  expect not tab.is_visible(css(".carried")) and not tab.is_visible(css("#visitor-1"))
+}
+
+test "dragging the form on the desk brings its owner along" {
+  tab = open_tab("/")
+  tab.drag(css(".paper"), css("#floor-3"))
+  expect tallies(tab) == ["0", "4", "3/10"]
+}
+
+test "a visitor who is dropped anywhere else goes back to their place" {
+  tab = open_tab("/")
+  pick_up(tab, "#visitor-0")
+  tab.point_at(css("#floor-3"), 30, 30)
+  tab.point_at(css("h1"), 5, 5)
+  tab.pointer_up()
+  expect tallies(tab) == ["0", "3", "3/10"] and not tab.is_visible(css(".carried"))
+}
+
+test "a finger sends a visitor, unless the touch is interrupted" {
+  tab = open_tab("/")
+  wait(1s)
+  tab.finger_down(css("#visitor-0"), 40, 60)
+  tab.finger_move(css("#floor-2"), 30, 30)
+  is_interrupted = each(false, true)
+  if is_interrupted { tab.cancel_touch() } else { tab.finger_up() }
+  expect tallies(tab)[0] == (if is_interrupted { "0" } else { "1" })
+  expect not tab.is_visible(css(".carried"))
+}
+
+test "a second finger neither takes over the drag nor drops it" {
+  tab = open_tab("/")
+  wait(1s)
+  tab.finger_down(css("#visitor-0"), 40, 60)
+  tab.finger_move(css("#floor-2"), 30, 30)
+  tab.finger_down(css("#visitor-1"), 40, 60, finger: 2)
+  tab.finger_move(css("#floor-1"), 30, 30, finger: 2)
+  tab.finger_up(finger: 2)
+  expect tallies(tab) == ["0", "3", "3/10"]
+  tab.finger_up()
+  expect tallies(tab) == ["1", "3", "2/10"]
+}
+
+test "a tall tower scrolls under a visitor, and its hidden floors can't be dropped on" {
+  set_time_limit(120s)
+  tab = open_tab("/")
+  tab.resize(1280, 560)
+  for _ in 0..13 { send_wrong(tab) }
+  tab.scroll_by(css("#tower"), 0, 1000)
+  tower = tab.bounding_box(css("#tower"))
+  expect tab.bounding_box(css("#floor-16")).y < tower.y
+
+  pick_up(tab, ".paper")
+  tab.point_at(css("#tower"), 100, 10)
+  wait(1s)
+  expect tab.bounding_box(css("#floor-16")).y > tower.y
+
+  tab.point_at(css("#tower"), 100, tower.height + 20.0)
+  tab.pointer_up()
+  expect tallies(tab)[..2] == ["0", "16"]
+}
