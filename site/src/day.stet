@@ -1,7 +1,10 @@
 // The day that's being played, and everything that the player can do to it.
 import ./game { Game, Mistake, Visitor }
+import ./pace
 
 pub data Trip { visitor: Visitor, office_id: Int, was_right: Bool }
+
+const tick = 100ms
 
 pub var game = opening_game()
 
@@ -10,11 +13,21 @@ pub var architect = roll()
 
 pub var last_trip: Trip? = none
 pub var last_mistake: Mistake? = none
+pub var is_paused = false
 var chosen_id: Int? = none
+
+var time_open = 0s
+var until_next_visitor = pace.first_gap
+var building_work_left = 0s
 
 // The visitor whose form is on the desk: the one that was picked, or else the first in line.
 pub live at_desk: Visitor? =
   @game.lobby.first_where(visitor => visitor.id == @chosen_id) else @game.lobby.first()
+
+// The clock waits for the first visitor to be sent, so that there's time to read the page.
+pub live has_begun = @last_trip is not none
+pub live is_over = @game.ending is not none
+pub live is_building = @building_work_left > 0s
 
 fn roll() -> Int { Random.below(1_000_000_000) }
 
@@ -28,14 +41,17 @@ pub fn choose(id: Int) { @chosen_id = id }
 
 pub fn send(id: Int, floor: Int) {
   place = @game.place_of(id) else return
-  if @game.ending is not none { return }
+  if @is_over or @is_paused { return }
 
   visitor = @game.lobby[place]
   office_id = @game.directory.office_on(floor).id
   verdict = @game.send(place, floor, roll())
   @last_trip = Trip { visitor, office_id, was_right: verdict is :right }
-  if verdict is :wrong(mistake) { @last_mistake = mistake }
   @chosen_id = none
+  if verdict is :wrong(mistake) {
+    @last_mistake = mistake
+    @building_work_left = pace.building_work
+  }
 }
 
 // The pause keeps a double click from also sending the next visitor, whose form nobody has read.
@@ -45,4 +61,51 @@ pub action send_from_desk(floor: Int) {
   visitor = @at_desk else return
   send(visitor.id, floor)
   await sleep(300ms)
+}
+
+task run_clock {
+  run while @has_begun and not @is_paused and not @is_over
+
+  loop {
+    await sleep(tick)
+    @time_open += tick
+    if @is_building { @building_work_left -= tick } else { mind_the_door() }
+  }
+}
+
+fn mind_the_door() {
+  if @game.lobby.is_empty() {
+    @until_next_visitor = min(@until_next_visitor, pace.longest_lull)
+  }
+
+  @until_next_visitor -= tick
+  if @until_next_visitor > 0s { return }
+
+  @game.admit(roll())
+  @until_next_visitor = pace.gap_between_visitors(@time_open, @game.streak)
+}
+
+pub fn pause() { @is_paused = not @is_over }
+
+pub fn resume() { @is_paused = false }
+
+task pause_on_leaving {
+  run while @has_begun
+
+  loop {
+    await Window.wait_for(["blur", "visibilitychange"])
+    pause()
+  }
+}
+
+pub fn start_over() {
+  @game = opening_game()
+  @architect = roll()
+  @last_trip = none
+  @last_mistake = none
+  @is_paused = false
+  @chosen_id = none
+  @time_open = 0s
+  @until_next_visitor = pace.first_gap
+  @building_work_left = 0s
 }

@@ -62,3 +62,11 @@
   25% { rotate: 5deg }
   75% { rotate: -5deg }
 }
+
+.door.boarded { background: repeating-linear-gradient(45deg, var(--brass) 0 12px, var(--ink) 0 24px) }
+.crowded .door span { animation: alarm 0.5s infinite alternate }
+.crowded { box-shadow: inset 0 0 36px 4px #d8483fbb }
+
+@keyframes alarm {
+  to { scale: 1.25 }
+}

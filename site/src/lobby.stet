@@ -5,14 +5,20 @@ import ./day
 import ./game { Visitor, lobby_capacity }
 
 pub view Lobby() {
-  <section class="lobby" aria-label="Lobby">
+  <section
+    class="lobby"
+    class.crowded={day.game.lobby.size >= lobby_capacity - 2}
+    aria-label="Lobby"
+  >
     <Counter/>
     <div class="line">
       for place in 0..lobby_capacity {
         <span class="spot" style.--place="{place}" aria-hidden="true">"{place + 1}"</span>
       }
-      <span class="door" style.--place="{lobby_capacity}">
-        <span>"Max. {lobby_capacity}"</span>
+      <span class="door" class.boarded={day.is_building} style.--place="{lobby_capacity}">
+        <span>
+          if day.is_building { "Works" } else { "Max. {lobby_capacity}" }
+        </span>
       </span>
       for place, visitor in day.game.lobby { <InLine visitor={visitor} place={place}/> }
     </div>

@@ -1,0 +1,24 @@
+// The pause screen, which also has the rules.
+import widgets/dialog
+import ./day
+import ./game { lobby_capacity }
+
+pub view TeaBreak() {
+  <dialog.Dialog class="tea-break" aria-label="Tea break" on.close={day.resume()}>
+    <h2>"Tea break"</h2>
+    <ul>
+      <li>"A form belongs on the " <strong>"highest floor whose sign fits it."</strong></li>
+      <li>
+        "Send someone wrong and they rejoin the line, while a new office is wedged in for cases like theirs."
+      </li>
+      <li>
+        "Word gets around about a helpful clerk, so a streak draws a crowd. Building work puts them off."
+      </li>
+      <li>"The day ends when more than {lobby_capacity} people are waiting."</li>
+    </ul>
+    <footer class="row">
+      <button on.click={day.start_over()}>"Start over"</button>
+      <button class="primary" autofocus on.click={day.resume()}>"Back to work"</button>
+    </footer>
+  </dialog.Dialog>
+}
