@@ -33,3 +33,23 @@ h1 { margin: 0 auto 0 0; font-size: 1.45rem; letter-spacing: 0.02em }
 
 header button { border-color: var(--brass); background: none; color: var(--paper) }
 header button:hover { background: #fff2 }
+
+.closed {
+  grid-area: 2 / 1 / -1 / -1;
+  z-index: 6;
+  place-self: center;
+  max-width: 88%;
+  padding: 0.3em 0.6em;
+  border: 12px double;
+  background: var(--paper);
+  color: var(--red-tape);
+  font: 700 clamp(1.8rem, 5vw, 3.6rem) / 1.1 var(--font-typed);
+  text-align: center;
+  text-transform: uppercase;
+  rotate: -6deg;
+  animation: slam 0.25s ease-in;
+}
+
+@keyframes slam {
+  from { scale: 3; opacity: 0 }
+}

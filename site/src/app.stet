@@ -1,5 +1,6 @@
 import icons { Icon }
 import ./carrying { Carried }
+import ./closing { Closing }
 import ./day
 import ./desk { Desk }
 import ./game { lobby_capacity }
@@ -7,27 +8,50 @@ import ./lobby { Lobby }
 import ./tea_break { TeaBreak }
 import ./tower { Tower }
 
+var shows_portrait = false
+
+// The full lobby stays in view for a moment, so that the player sees what happened.
+task unveil_portrait {
+  restart on day.is_over
+
+  @shows_portrait = false
+  if not day.is_over { return }
+  await sleep(2s)
+  @shows_portrait = true
+}
+
 view Page() {
   <main class="light" on.pointerup={carrying.drop(event)} on.pointercancel={carrying.put_back()}>
-    <header>
-      <h1>"The Ministry of Directions"</h1>
-      <Tallies/>
-      <button class="icon" aria-label="Tea break" on.click={day.pause()}>
-        <Icon name={icons.pause}/>
-      </button>
-    </header>
-    <Desk/>
-    <Tower/>
-    <Lobby/>
-    <Carried/>
+    <Header/>
+    if day.game.ending is some(ending) and @shows_portrait {
+      <Closing ending={ending}/>
+    } else {
+      <Workplace/>
+    }
     if day.is_paused { <TeaBreak/> }
   </main>
 }
 
-view Tallies() {
-  <dl class="tallies">
-    <div><dt>"Directed"</dt><dd>"{day.game.directed}"</dd></div>
-    <div><dt>"Floors"</dt><dd>"{day.game.directory.floors()}"</dd></div>
-    <div><dt>"Waiting"</dt><dd>"{day.game.lobby.size}/{lobby_capacity}"</dd></div>
-  </dl>
+view Workplace() {
+  <Desk/>
+  <Tower/>
+  <Lobby/>
+  <Carried/>
+  if day.game.ending is some(ending) { <p class="closed">{closing.headline(ending)}</p> }
+}
+
+view Header() {
+  <header>
+    <h1>"The Ministry of Directions"</h1>
+    <dl class="tallies">
+      <div><dt>"Directed"</dt><dd>"{day.game.directed}"</dd></div>
+      <div><dt>"Floors"</dt><dd>"{day.game.directory.floors()}"</dd></div>
+      <div><dt>"Waiting"</dt><dd>"{day.game.lobby.size}/{lobby_capacity}"</dd></div>
+    </dl>
+    <div class="controls">
+      <button class="icon" aria-label="Tea break" disabled={day.is_over} on.click={day.pause()}>
+        <Icon name={icons.pause}/>
+      </button>
+    </div>
+  </header>
 }

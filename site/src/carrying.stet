@@ -89,11 +89,14 @@ fn scroll_toward(point: Point) {
   if point.y > box.bottom - scroll_margin { tower.scroll_by(0, 6) }
 }
 
-// A button that's let go in another window is never reported.
-task put_back_on_leaving {
+// A break or the day's end interrupts a drag. So does leaving the window, since a button that's let
+// go in another one is never reported.
+task put_back_if_interrupted {
+  restart on day.is_paused, day.is_over
+
   loop {
-    await Window.wait_for(["blur"])
     put_back()
+    await Window.wait_for(["blur"])
   }
 }
 

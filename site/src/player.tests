@@ -35,3 +35,6 @@ pub fn send_wrong(tab: BrowserTab) {
 
 // The numbers of visitors directed, of floors, and of visitors waiting.
 pub fn tallies(tab: BrowserTab) -> List<Text> { tab.texts(css(".tallies dd")) }
+
+// Leaves the desk for long enough that the lobby overflows.
+pub fn give_up() { wait(70s) }
