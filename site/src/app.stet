@@ -4,6 +4,7 @@ import ./closing { Closing }
 import ./day
 import ./desk { Desk }
 import ./game { lobby_capacity }
+import ./keys
 import ./lobby { Lobby }
 import ./tea_break { TeaBreak }
 import ./tower { Tower }
@@ -21,7 +22,12 @@ task unveil_portrait {
 }
 
 view Page() {
-  <main class="light" on.pointerup={carrying.drop(event)} on.pointercancel={carrying.put_back()}>
+  <main
+    class="light"
+    on.keydown={keys.press(event)}
+    on.pointerup={carrying.drop(event)}
+    on.pointercancel={carrying.put_back()}
+  >
     <Header/>
     if day.game.ending is some(ending) and @shows_portrait {
       <Closing ending={ending}/>

@@ -1,7 +1,9 @@
 // The pause screen, which also has the rules.
 import widgets/dialog
+import widgets/shortcuts
 import ./day
 import ./game { lobby_capacity }
+import ./keys
 
 pub view TeaBreak() {
   <dialog.Dialog class="tea-break" aria-label="Tea break" on.close={day.resume()}>
@@ -16,6 +18,13 @@ pub view TeaBreak() {
       </li>
       <li>"The day ends when more than {lobby_capacity} people are waiting."</li>
     </ul>
+    <details>
+      <summary>"Keys"</summary>
+      <p>
+        "1 to 9 send the visitor to that floor. Enter sends them to the floor that you've aimed at."
+      </p>
+      <shortcuts.Sheet commands={keys.commands}/>
+    </details>
     <footer class="row">
       <button on.click={day.start_over()}>"Start over"</button>
       <button class="primary" autofocus on.click={day.resume()}>"Back to work"</button>

@@ -39,6 +39,7 @@ view Floor(office: Office, floor: Int) {
     class.target={carrying.target == floor}
     class.newest={day.last_mistake?.opened.id == office.id}
     on.click={day.send_from_desk(floor)}
+    on.keydown.enter={if event.repeat { event.prevent_default() }}
   >
     <span class="plate">
       <span class="floor-number">"{floor}"</span>

@@ -1,0 +1,55 @@
+// Playing by the keyboard.
+import page
+import widgets/shortcuts { Command }
+import ./day
+
+pub type Order = aim(floors_up: Int) | pick(places_back: Int) | tea_break
+
+pub const commands: List<Command<Order>> = [
+  Command { id: :aim(1), label: "Aim a floor higher", keys: "up" },
+  Command { id: :aim(-1), label: "Aim a floor lower", keys: "down" },
+  Command { id: :pick(-1), label: "Pick the visitor in front", keys: "left" },
+  Command { id: :pick(1), label: "Pick the visitor behind", keys: "right" },
+  Command { id: :tea_break, label: "Take a tea break", keys: "p" },
+]
+
+var listener = shortcuts.Listener()
+
+pub fn press(event: KeyEvent) {
+  if day.is_over { return }
+
+  match @listener.press(event, commands) {
+    some(:aim(floors_up)) => aim(floors_up)
+    some(:pick(places_back)) => pick(places_back)
+    some(:tea_break) => day.pause()
+    none => send_by_number(event)
+  }
+}
+
+// Floors are buttons, so aiming only has to move the focus, and Enter does the rest.
+fn aim(floors_up: Int) {
+  floors = day.game.directory.floors()
+  from = focused_floor() else (if floors_up > 0 { floors } else { 1 })
+  Window.focus("floor-{(from - 1 + floors_up).floor_mod(floors) + 1}")
+}
+
+fn focused_floor() -> Int? {
+  for floor in 1..=day.game.directory.floors() {
+    if page.exists("#floor-{floor}:focus") { return floor }
+  }
+
+  none
+}
+
+fn pick(places_back: Int) {
+  visitor = day.at_desk else return
+  place = day.game.place_of(visitor.id) else panic("whoever is at the desk is in the lobby")
+  day.choose(day.game.lobby[(place + places_back).floor_mod(day.game.lobby.size)].id)
+}
+
+fn send_by_number(event: KeyEvent) {
+  if event.repeat or event.ctrl or event.alt or event.meta { return }
+
+  floor = event.key.to_int() else return
+  if 1 <= floor <= day.game.directory.floors() { day.send_from_desk(floor) }
+}

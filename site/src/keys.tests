@@ -1,0 +1,53 @@
+import test_tabs { css, open_tab, wait }
+import ./player { tallies }
+
+with test_tabs
+
+test "a digit sends the visitor to that floor, if there is one" {
+  tab = open_tab("/")
+  for key in ["0", "4", "ctrl+1"] { tab.press(key) }
+  expect tallies(tab) == ["0", "3", "3/10"]
+  tab.press("2")
+  expect tallies(tab) == ["1", "3", "2/10"]
+}
+
+test "the arrows pick a visitor and a floor, and wrap around" {
+  tab = open_tab("/")
+  tab.press("left")
+  expect tab.texts(css(".paper dd")) == ["pink", "Secret", "cheese"]
+  tab.press("down")
+  expect tab.is_focused("Floor 3: Anything about geese")
+  tab.press("up")
+  tab.press("enter")
+  expect tallies(tab) == ["1", "3", "2/10"]
+}
+
+test "a key that's held down sends only one visitor" {
+  tab = open_tab("/")
+  tab.focus("Floor 2: Blue forms")
+  key = each("2", "enter")
+  tab.key_down(key)
+  wait(500ms)
+  tab.key_repeat(key)
+  expect tallies(tab) == ["1", "3", "2/10"]
+}
+
+test "P takes a break, during which nobody can be sent" {
+  tab = open_tab("/")
+  tab.press("p")
+  tab.press("2")
+  expect tab.is_visible("Back to work")
+  tab.press("escape")
+  expect tallies(tab) == ["0", "3", "3/10"] and not tab.is_visible("Back to work")
+}
+
+test "a visitor who is sent by a key in the middle of a drag isn't sent again" {
+  tab = open_tab("/")
+  tab.hover(css(".paper"))
+  tab.pointer_down()
+  tab.point_at(css("#floor-1"), 30, 30)
+  tab.press("2")
+  wait(500ms)
+  tab.pointer_up()
+  expect tallies(tab) == ["1", "3", "2/10"]
+}
