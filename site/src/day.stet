@@ -16,6 +16,10 @@ pub var last_mistake: Mistake? = none
 pub var is_paused = false
 var chosen_id: Int? = none
 
+// Without the clock, a visitor comes in each time that one is sent, so only mistakes fill the
+// lobby.
+pub var has_clock = true
+
 var time_open = 0s
 var until_next_visitor = pace.first_gap
 var building_work_left = 0s
@@ -37,6 +41,8 @@ fn opening_game() -> Game {
   opening
 }
 
+pub fn set_clock(is_on: Bool) { @has_clock = is_on }
+
 pub fn choose(id: Int) { @chosen_id = id }
 
 pub fn send(id: Int, floor: Int) {
@@ -50,8 +56,10 @@ pub fn send(id: Int, floor: Int) {
   @chosen_id = none
   if verdict is :wrong(mistake) {
     @last_mistake = mistake
-    @building_work_left = pace.building_work
+    if @has_clock { @building_work_left = pace.building_work }
   }
+
+  if not @has_clock { @game.admit(roll()) }
 }
 
 // The pause keeps a double click from also sending the next visitor, whose form nobody has read.
@@ -64,7 +72,7 @@ pub action send_from_desk(floor: Int) {
 }
 
 task run_clock {
-  run while @has_begun and not @is_paused and not @is_over
+  run while @has_clock and @has_begun and not @is_paused and not @is_over
 
   loop {
     await sleep(tick)
@@ -90,7 +98,7 @@ pub fn pause() { @is_paused = not @is_over }
 pub fn resume() { @is_paused = false }
 
 task pause_on_leaving {
-  run while @has_begun
+  run while @has_clock and @has_begun
 
   loop {
     await Window.wait_for(["blur", "visibilitychange"])

@@ -56,3 +56,13 @@ test "starting over leaves nothing of the old day" {
   expect tallies(tab) == ["0", "3", "3/10"]
   expect tab.is_visible("To the new clerk") and tab.texts(css(".door")) == ["Max. 10"]
 }
+
+test "without the clock, one visitor comes for each that's sent, and eight mistakes end the day" {
+  tab = open_tab("/")
+  tab.click("Play without the clock")
+  send_right(tab)
+  wait(5m)
+  expect tallies(tab) == ["1", "3", "3/10"] and tab.is_disabled("Play without the clock")
+  for _ in 0..8 { send_wrong(tab) }
+  expect tallies(tab) == ["1", "11", "11/10"] and tab.is_visible("The lobby has overflowed")
+}

@@ -19,6 +19,15 @@ view Welcome() {
     <p><strong>"Drag each visitor to their floor,"</strong>" or just press the floor."</p>
     <p>"If you send anyone wrong, we'll build a new department to prevent confusion."</p>
     <p class="aside">"The lobby holds {lobby_capacity}. Kindly don't let it overflow."</p>
+    <label class="aside">
+      <input
+        type="checkbox"
+        checked={not day.has_clock}
+        disabled={day.has_begun}
+        on.change={day.set_clock(not checked)}
+      />
+      "Play without the clock"
+    </label>
   </article>
 }
 
