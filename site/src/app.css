@@ -31,6 +31,7 @@ h1 { margin: 0 auto 0 0; font-size: 1.45rem; letter-spacing: 0.02em }
 .tallies dt { color: #c3d3c5; font-size: 0.72rem; letter-spacing: 0.1em; text-transform: uppercase }
 .tallies dd { margin: 0; color: var(--brass); font: 700 1.45rem var(--font-heading); white-space: nowrap }
 
+.controls { display: flex }
 header button { border-color: var(--brass); background: none; color: var(--paper) }
 header button:hover { background: #fff2 }
 

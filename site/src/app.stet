@@ -6,6 +6,8 @@ import ./desk { Desk }
 import ./game { lobby_capacity }
 import ./keys
 import ./lobby { Lobby }
+import ./personnel
+import ./sounds
 import ./tea_break { TeaBreak }
 import ./tower { Tower }
 
@@ -17,6 +19,7 @@ task unveil_portrait {
 
   @shows_portrait = false
   if not day.is_over { return }
+  sounds.close_for_the_day()
   await sleep(2s)
   @shows_portrait = true
 }
@@ -55,6 +58,14 @@ view Header() {
       <div><dt>"Waiting"</dt><dd>"{day.game.lobby.size}/{lobby_capacity}"</dd></div>
     </dl>
     <div class="controls">
+      <button
+        class="icon"
+        aria-label="Mute"
+        aria-pressed={personnel.is_muted}
+        on.click={personnel.toggle_sound()}
+      >
+        <Icon name={if personnel.is_muted { icons.volume_x } else { icons.volume_2 }}/>
+      </button>
       <button class="icon" aria-label="Tea break" disabled={day.is_over} on.click={day.pause()}>
         <Icon name={icons.pause}/>
       </button>

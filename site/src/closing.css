@@ -28,6 +28,7 @@ h2 { margin: 0; outline: 0; font: 700 1.7rem / 1.1 var(--font-heading) }
 .critique { margin: 0; font: italic 1.1rem / 1.3 var(--font-heading) }
 dl { display: block; margin: 0 0 6px }
 dl div { display: flex; align-items: baseline; justify-content: space-between; gap: 16px; padding: 7px 0; border-bottom: 1px dotted }
+.best { margin: 0; font-size: 0.85rem; text-align: center }
 dt { flex: none }
 dd { margin: 0; font: 700 1.2rem var(--font-heading); text-align: end }
 

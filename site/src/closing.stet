@@ -5,6 +5,7 @@ import extra/zoomable { Zoomable }
 import ./art/portrait { Portrait }
 import ./day
 import ./game { Ending }
+import ./personnel
 
 pub table headline(ending: Ending) -> Str {
   :overflowed => "The lobby has overflowed"
@@ -52,6 +53,9 @@ pub view Closing(ending: Ending) {
         <div><dt>"Offices caused"</dt><dd>"{day.game.mistakes}"</dd></div>
         <div><dt>"Your rank"</dt><dd>{rank(day.game.directed)}</dd></div>
       </dl>
+      if personnel.most_directed > 0 {
+        <p class="best">"Your best day against the clock: {personnel.most_directed} directed"</p>
+      }
       <button class="primary" on.click={day.start_over()}>"Start a new day"</button>
       <button on.click={save_portrait()}><Icon name={icons.download}/>"Save the portrait"</button>
     </article>

@@ -1,6 +1,8 @@
 // The day that's being played, and everything that the player can do to it.
 import ./game { Game, Mistake, Visitor }
 import ./pace
+import ./personnel
+import ./sounds
 
 pub data Trip { visitor: Visitor, office_id: Int, was_right: Bool }
 
@@ -54,12 +56,23 @@ pub fn send(id: Int, floor: Int) {
   verdict = @game.send(place, floor, roll())
   @last_trip = Trip { visitor, office_id, was_right: verdict is :right }
   @chosen_id = none
-  if verdict is :wrong(mistake) {
-    @last_mistake = mistake
-    if @has_clock { @building_work_left = pace.building_work }
+  match verdict {
+    :right => commend()
+    :wrong(mistake) => call_the_builders(mistake)
   }
 
   if not @has_clock { @game.admit(roll()) }
+}
+
+fn commend() {
+  sounds.ring_bell(@game.streak)
+  if @has_clock { personnel.note_score(@game.directed) }
+}
+
+fn call_the_builders(mistake: Mistake) {
+  sounds.groan_and_hammer()
+  @last_mistake = mistake
+  if @has_clock { @building_work_left = pace.building_work }
 }
 
 // The pause keeps a double click from also sending the next visitor, whose form nobody has read.
@@ -89,6 +102,7 @@ fn mind_the_door() {
   @until_next_visitor -= tick
   if @until_next_visitor > 0s { return }
 
+  sounds.open_door()
   @game.admit(roll())
   @until_next_visitor = pace.gap_between_visitors(@time_open, @game.streak)
 }
