@@ -6,7 +6,7 @@ main {
     "lobby  lobby  lobby  lobby " clamp(110px, 21dvh, 190px)
     / 1fr 340px minmax(0, 940px) 1fr;
   height: 100dvh;
-  min-height: 520px;
+  min-height: 340px;
   overflow: clip;
   background: linear-gradient(#9fd0d8, #f6ecd0 80%);
   color: var(--ink);
@@ -53,4 +53,19 @@ header button:hover { background: #fff2 }
 
 @keyframes slam {
   from { scale: 3; opacity: 0 }
+}
+
+@media (width < 1050px) {
+  main { grid-template-columns: 0 290px minmax(0, 1fr) 0 }
+  h1 { font-size: 1.1rem }
+}
+
+@media (width < 700px) {
+  main { grid-template: "header" auto "tower" minmax(0, 1fr) "desk" auto "lobby" 108px / 100% }
+  header { gap: 8px; padding: 2px 2px 2px 10px }
+  h1 { font-size: 0.9rem; line-height: 1.1 }
+  .tallies { gap: 8px }
+  .tallies div { flex-direction: column; align-items: center; gap: 0 }
+  .tallies dt { font-size: 0.6rem; letter-spacing: 0 }
+  .tallies dd { font-size: 1.1rem }
 }

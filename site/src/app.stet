@@ -1,4 +1,5 @@
 import icons { Icon }
+import ./art/skyline { Skyline }
 import ./carrying { Carried }
 import ./closing { Closing }
 import ./day
@@ -42,6 +43,7 @@ view Page() {
 }
 
 view Workplace() {
+  <Skyline/>
   <Desk/>
   <Tower/>
   <Lobby/>

@@ -1,5 +1,5 @@
-import test_tabs { css, open_tab }
-import ./player { press_floor, tallies }
+import test_tabs { css, open_tab, wait }
+import ./player { give_up, press_floor, send_wrong, tallies }
 
 with test_tabs
 
@@ -62,4 +62,18 @@ test "a double click sends only one visitor" {
   tab = open_tab("/")
   tab.double_click("Floor 2: Blue forms")
   expect tallies(tab) == ["1", "3", "2/10"]
+}
+
+test "a tower of nine floors fits a phone, and so does its portrait" {
+  set_time_limit(120s)
+  tab = open_tab("/")
+  tab.resize(390, 760)
+  for _ in 0..6 { send_wrong(tab) }
+  wait(2s)
+  expect not tab.overflows_horizontally(css("html, header, .plate, .paper"))
+  expect tab.bounding_box(css("#floor-9")).y > tab.bounding_box(css("#tower")).y
+  expect tab.bounding_box(css("#floor-1")).y + 29.0 < tab.bounding_box(css(".desk")).y
+
+  give_up()
+  expect tab.bounding_box(css("#portrait")).width > 300.0
 }

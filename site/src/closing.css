@@ -35,3 +35,15 @@ dd { margin: 0; font: 700 1.2rem var(--font-heading); text-align: end }
 @keyframes unveil {
   from { opacity: 0 }
 }
+
+@media (width < 700px) {
+  .gallery { grid-template: minmax(300px, 1fr) auto / 100%; gap: 10px; padding: 10px; overflow-y: auto }
+}
+
+@media (width < 700px) or (height < 560px) {
+  .review { grid-template-columns: 1fr 1fr; gap: 6px; padding: 10px 12px }
+  .review > :not(button) { grid-column: 1 / -1 }
+  h2 { font-size: 1.25rem }
+  .critique, dd { font-size: 0.95rem }
+  dl div { padding: 2px 0 }
+}

@@ -29,3 +29,25 @@ dd :global(svg) { flex: none; font-size: 1.4em }
 @keyframes hand-over {
   from { translate: 24px 30px; rotate: 5deg; opacity: 0 }
 }
+
+@media (width < 1050px) {
+  dd { font-size: 1.05rem }
+}
+
+/* On a phone the form is one strip. */
+@media (width < 700px) or (height < 560px) {
+  .desk { gap: 6px; padding: 6px 10px }
+  .paper { padding: 0 8px; box-shadow: none; rotate: none }
+  .paper h2, dt, .remark { display: none }
+  dl { display: flex; justify-content: space-between }
+  dl div, dl div + div { height: 46px; border: 0 }
+  dd { gap: 4px; font-size: min(1.05rem, 4.6cqw) }
+  .blotter { container-type: inline-size }
+  .lull { height: 50px; padding: 12px }
+}
+
+/* The height is fixed, so that a longer memorandum doesn't move the floors. */
+@media (width < 700px) {
+  .desk { height: 164px; background: #7a4a32 }
+  .lull { color: var(--paper) }
+}

@@ -70,3 +70,10 @@
 @keyframes alarm {
   to { scale: 1.25 }
 }
+
+@media (width < 700px) {
+  .lobby { grid-template-columns: 100%; padding: 4px 2px 20px 8px; border-top-width: 4px }
+  .counter { display: none }
+  .visitor :global(svg) { width: 130%; max-width: none; margin-left: -15% }
+  .door span { margin-top: 18px; font-size: 9px; line-height: 1.1 }
+}

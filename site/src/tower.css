@@ -24,7 +24,19 @@
 }
 
 .top { height: calc(var(--row) * 1.3) }
-.floor { height: var(--row); min-height: 0; padding: 0; border: 0; border-radius: 0; background: none }
+
+/* A dotted line leads from each sign to its story. */
+.floor {
+  position: relative;
+  height: var(--row);
+  min-height: 0;
+  padding: 0;
+  border: 0;
+  border-radius: 0;
+  background: repeating-linear-gradient(90deg, #2b283366 0 2px, #0000 0 7px) left / calc(100% - var(--building) / 2) 1px no-repeat;
+  cursor: pointer;
+  touch-action: manipulation;
+}
 
 hgroup {
   align-self: end;
@@ -71,9 +83,8 @@ hgroup p { margin: 0; color: var(--ink); font-size: 0.85rem; font-weight: 700 }
 .sign { font-size: clamp(12px, var(--row) * 0.3, 19px); font-weight: 700 }
 .name { color: #c3d3c5; font: italic clamp(11px, var(--row) * 0.26, 16px) / 1.15 var(--font-heading) }
 
-.drawing { justify-self: center; width: min(100%, var(--row) * 4.83); height: 100%; overflow: visible; pointer-events: none }
+.drawing { justify-self: center; width: min(100%, var(--row) * 6); height: 100%; overflow: visible; pointer-events: none }
 
-.floor { position: relative; cursor: pointer }
 .floor:focus-visible { z-index: 1; outline-offset: -3px }
 .newest { animation: wedge-in 0.55s cubic-bezier(0.3, 1.5, 0.6, 1) }
 .newest .plate { overflow: hidden; animation: fresh-paint 3s ease-in }
@@ -110,3 +121,21 @@ hgroup p { margin: 0; color: var(--ink); font-size: 0.85rem; font-weight: 700 }
 
 #tower .target { background: linear-gradient(90deg, #fffb 80%, #fff0) }
 #tower .target .plate { background: #44756b; box-shadow: inset 0 0 0 3px var(--paper) }
+
+/* In a narrow window, the signs get the room and the offices' names are left out. */
+@container (width < 900px) {
+  .floors { --building: 30cqw }
+}
+
+@container (width < 740px) {
+  .floors { --row: clamp(30px, (100cqh - 12px) / (var(--floors) + 1.3), 56px); --building: 25cqw }
+  hgroup { padding: 2px 8px }
+  h2, hgroup p { font-size: 0.72rem; line-height: 1.3 }
+  .plate { gap: 4px; padding: 0 2px; border-width: 0 2px 1px }
+  .floor-number { flex-basis: 20px }
+  .symbols { gap: 1px; font-size: 17px }
+  .sign { font-size: clamp(11px, var(--row) * 0.27, 15px) }
+  .name { display: none }
+  .trip { justify-content: end }
+  .answer { font-size: 0.75rem; white-space: nowrap }
+}

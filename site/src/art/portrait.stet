@@ -5,6 +5,7 @@ import ../game { Game, Visitor }
 import ../planning
 import ./building { Roof, Story, reach, roof_height, story_height }
 import ./people { Person }
+import ./skyline { Cloud }
 import ./symbols { ink }
 
 const width = 900
@@ -71,11 +72,7 @@ view Evening(top: Int) {
   <circle cx="-290" cy="-90" r="70" fill="#fff3c9"/>
   for row in 0..(-top - 160) / 170 {
     x = if row % 2 == 0 { 170 + row * 37 % 90 } else { -400 + row * 53 % 90 }
-    <path
-      d="M{x} {top + 120 + row * 170}a20 20 0 0 1 22-26 34 34 0 0 1 62-8 26 26 0 0 1 44 34z"
-      fill="white"
-      opacity="0.55"
-    />
+    <Cloud x={x} y={top + 120 + row * 170}/>
   }
   for block in 0..15 {
     rise = 36 + block * 47 % 60
