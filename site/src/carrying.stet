@@ -89,10 +89,10 @@ fn scroll_toward(point: Point) {
   if point.y > box.bottom - scroll_margin { tower.scroll_by(0, 6) }
 }
 
-// A break or the day's end interrupts a drag. So does leaving the window, since a button that's let
-// go in another one is never reported.
+// A break, the day's end or a new floor interrupts a drag. So does leaving the window, since a
+// button that's let go in another one is never reported.
 task put_back_if_interrupted {
-  restart on day.is_paused, day.is_over
+  restart on day.is_paused, day.is_over, day.game.mistakes
 
   loop {
     put_back()

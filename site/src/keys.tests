@@ -46,8 +46,9 @@ test "a visitor who is sent by a key in the middle of a drag isn't sent again" {
   tab.hover(css(".paper"))
   tab.pointer_down()
   tab.point_at(css("#floor-1"), 30, 30)
-  tab.press("2")
+  (key, expected) = each(("2", "1 3 2/10"), ("3", "0 4 3/10"))
+  tab.press(key)
   wait(500ms)
   tab.pointer_up()
-  expect tallies(tab) == ["1", "3", "2/10"]
+  expect tallies(tab).join(" ") == expected
 }
