@@ -69,12 +69,12 @@ test "a tall tower scrolls under a visitor, and its hidden floors can't be dropp
   for _ in 0..13 { send_wrong(tab) }
   tab.scroll_by(css("#tower"), 0, 1000)
   tower = tab.bounding_box(css("#tower"))
-  expect tab.bounding_box(css("#floor-16")).y < tower.y
+  expect tab.bounding_box(css("#floor-16")).y < tower.y and tab.is_visible("▲ More above")
 
   pick_up(tab, ".paper")
   tab.point_at(css("#tower"), 100, 10)
   wait(1s)
-  expect tab.bounding_box(css("#floor-16")).y > tower.y
+  expect tab.bounding_box(css("#floor-16")).y > tower.y and not tab.is_visible("▲ More above")
 
   tab.point_at(css("#tower"), 100, tower.height + 20.0)
   tab.pointer_up()

@@ -38,6 +38,9 @@
   touch-action: manipulation;
 }
 
+.more { position: sticky; top: 0; z-index: 2; height: 0; margin: 0; text-align: end; pointer-events: none }
+.more span { padding: 4px 6px; background: var(--red-tape); color: white; font-size: 0.75rem; font-weight: 700 }
+
 hgroup {
   align-self: end;
   display: flex;
@@ -104,9 +107,8 @@ hgroup p { margin: 0; color: var(--ink); font-size: 0.85rem; font-weight: 700 }
   justify-content: center;
   width: var(--building);
   height: max(80%, 52px);
-  opacity: 0;
   pointer-events: none;
-  animation: linger 1.3s;
+  animation: fade 0.4s 0.9s;
 }
 
 .trip :global(svg) { width: auto; height: 100% }
@@ -116,7 +118,7 @@ hgroup p { margin: 0; color: var(--ink); font-size: 0.85rem; font-weight: 700 }
 @keyframes wedge-in { from { height: 0 } }
 @keyframes slide-in { from { translate: 100% 0 } }
 @keyframes fresh-paint { from { background: var(--red-tape) } }
-@keyframes linger { 0%, 70% { opacity: 1 } }
+@keyframes fade { to { opacity: 0 } }
 @keyframes thump { from { scale: 2.2; opacity: 0 } }
 
 #tower .target { background: linear-gradient(90deg, #fffb 80%, #fff0) }

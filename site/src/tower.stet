@@ -9,9 +9,11 @@ import ./planning
 import ./signs { Sign }
 
 pub view Tower() {
+  var hides_top_sign = false
   live floors = day.game.directory.floors()
 
-  <section id="tower" aria-label="Directory">
+  <section id="tower" aria-label="Directory" on.scroll={@hides_top_sign = event.top > 50.0}>
+    if @hides_top_sign { <p class="more"><span>"▲ More above"</span></p> }
     <div class="floors" style.--floors="{@floors}">
       <div class="top">
         <hgroup>
@@ -59,7 +61,16 @@ view Floor(office: Office, floor: Int) {
   </button>
 }
 
+// A timer removes this, and not its animation, so that it also shows when motion is reduced.
 view Arrival(trip: Trip) {
+  var has_gone_in = false
+
+  task go_in {
+    await sleep(1.2s)
+    @has_gone_in = true
+  }
+
+  if @has_gone_in { return }
   <span class="trip">
     <Figure visitor={trip.visitor}/>
     <span class="answer" class.refused={not trip.was_right}>
