@@ -77,3 +77,8 @@ test "a tower of nine floors fits a phone, and so does its portrait" {
   give_up()
   expect tab.bounding_box(css("#portrait")).width > 300.0
 }
+
+test "random use breaks nothing" {
+  set_time_limit(120s)
+  open_tab("/").run_random_steps(40)
+}
