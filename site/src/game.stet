@@ -115,6 +115,13 @@ pub fn Game.send(edit self, place: Size, floor: Int, luck: Int) -> Verdict {
 // mail, and its holder is given another. Returns false if there are none left to give.
 fn reissue_forms(edit lobby: List<Visitor>, directory: Directory, luck: Int) -> Bool {
   claim lobby.size == old lobby.size
+
+  // Nobody loses their place, or has a form taken away that they could still use.
+  claim every place in 0..lobby.size {
+    was = (old lobby)[place]
+    lobby[place].id == was.id and (lobby[place] == was or not directory.can_divide(was.form))
+  }
+
   claim if result {
     every visitor in lobby { directory.can_divide(visitor.form) }
   } else {
