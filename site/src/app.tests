@@ -1,4 +1,5 @@
 import test_tabs { css, open_tab, wait }
+import ./art/symbols { paper_of, stamp_outline, subject_outline }
 import ./player { give_up, press_floor, send_wrong, tallies }
 
 with test_tabs
@@ -81,4 +82,16 @@ test "a tower of nine floors fits a phone, and so does its portrait" {
 test "random use breaks nothing" {
   set_time_limit(120s)
   open_tab("/").run_random_steps(40)
+}
+
+test "a visitor is drawn holding their own form" {
+  tab = open_tab("/")
+  shapes = [
+    "[fill='{paper_of(:yellow)}']",
+    "[d='{stamp_outline(:urgent)}']",
+    "[d='{subject_outline(:geese)}']",
+  ]
+  for shape in shapes {
+    expect tab.count(css("#visitor-1 {shape}")) == 1 and tab.count(css("#visitor-0 {shape}")) == 0
+  }
 }

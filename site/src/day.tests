@@ -1,4 +1,4 @@
-import test_tabs { css, open_tab, wait }
+import test_tabs { BrowserTab, becomes_true, css, open_tab, wait }
 import ./player { send_right, send_wrong, tallies }
 
 with test_tabs
@@ -65,4 +65,25 @@ test "without the clock, one visitor comes for each that's sent, and eight mista
   expect tallies(tab) == ["1", "3", "3/10"] and tab.is_disabled("Play without the clock")
   for _ in 0..8 { send_wrong(tab) }
   expect tallies(tab) == ["1", "11", "11/10"] and tab.is_visible("The lobby has overflowed")
+}
+
+fn someone_arrives_within(tab: BrowserTab, time: Duration) -> Bool {
+  waiting = tab.count(css(".visitor"))
+  becomes_true(time, () => tab.count(css(".visitor")) > waiting)
+}
+
+test "a streak draws a crowd, and a mistake thins it out again" {
+  set_time_limit(120s)
+  tab = open_tab("/")
+  for _ in 0..15 {
+    send_right(tab)
+    wait(200ms)
+  }
+
+  expect someone_arrives_within(tab, 6s)
+  expect someone_arrives_within(tab, 2.8s)
+
+  send_wrong(tab)
+  expect someone_arrives_within(tab, 10s)
+  expect not someone_arrives_within(tab, 4s)
 }
