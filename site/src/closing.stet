@@ -22,7 +22,7 @@ table rank(directed: Int) -> Str {
 }
 
 table critique(mistakes: Int) -> Str {
-  0       => "Not one mistake. The builders have lodged a complaint."
+  0       => "Not one mistake, so everybody came. A little building work would have put them off."
   1..=3   => "A tasteful extension. The neighbors have hardly noticed."
   4..=8   => "The architect has asked for her name to be taken off it."
   9..=15  => "It sways a little, but so does government policy."

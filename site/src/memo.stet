@@ -36,13 +36,13 @@ view NewOffice(mistake: Mistake) {
 
   <article class="memo">
     <h2>"Memorandum No. {day.game.mistakes}"</h2>
-    <p class="finding">"That was {mistake.form.words()}. It belonged on {mistake.belonged_on}."</p>
-    <p class="remedy">
+    <p>"That was {mistake.form.words()}. It belonged on {mistake.belonged_on}."</p>
+    <p>
       "So the {name_of(mistake.opened)} opens on {@floor}, for: "
       <strong>"{mistake.opened.sign.words()}."</strong>
     </p>
     if @floor < day.game.directory.floors() { <p class="aside">"Everyone above moves up one."</p> }
-    if mistake.reissued > 0 {
+    if mistake.reissued > 0 and day.game.ending != :complete {
       <p class="aside">
         "A form with its own office goes by mail, so {mistake.reissued.with_noun("visitor has", "visitors have")} a new one."
       </p>
