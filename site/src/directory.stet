@@ -13,6 +13,11 @@ pub data Office { key id: Size, sign: Sign }
 // The offices are in order from the ground up, and the first is on floor 1.
 pub type Directory { pub readonly offices: List<Office> }
   claim @offices.size >= 1 and @offices[0].sign == Sign {}
+  // No two offices share an id, and the next one's is free.
+  claim every upper in 0..@offices.size {
+    every lower in 0..upper { @offices[lower].id != @offices[upper].id }
+  }
+  claim every office in @offices { office.id < @offices.size }
 
 pub fn Directory.new() -> Directory {
   Directory {

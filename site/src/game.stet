@@ -36,6 +36,11 @@ pub type Game {
   claim if @ending == :complete {
     every form: Form { not @directory.can_divide(form) }
   }
+  // No two visitors share an id, and the next one's is free.
+  claim every behind in 0..@lobby.size {
+    every ahead in 0..behind { @lobby[ahead].id != @lobby[behind].id }
+  }
+  claim every visitor in @lobby { visitor.id < @arrived }
 
 // The first visitors are one for each floor, and then one who fits two signs.
 const first_forms = [
@@ -47,7 +52,13 @@ const first_forms = [
 
 pub fn Game.new() -> Game { Game {} }
 
-pub fn Game.place_of(self, id: Int) -> Size? { @lobby.find_where(visitor => visitor.id == id) }
+pub fn Game.place_of(self, id: Int) -> Size? {
+  // An id finds its own visitor, and nobody else.
+  claim every place in 0..@lobby.size { (result == place) == (@lobby[place].id == id) }
+  claim if result is some(place) { place < @lobby.size }
+
+  @lobby.find_where(visitor => visitor.id == id)
+}
 
 // Lets in one more visitor, who may be one too many.
 pub fn Game.admit(edit self, luck: Int) {
