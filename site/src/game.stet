@@ -62,13 +62,17 @@ pub fn Game.place_of(self, id: Int) -> Size? {
 
 // Lets in one more visitor, who may be one too many.
 pub fn Game.admit(edit self, luck: Int) {
+  // The newcomer joins the back of the line, and those who were waiting stay as they were.
   claim if old @ending is none {
     @lobby.size == old @lobby.size + 1
+      and @lobby[..old @lobby.size] == old @lobby
+      and @lobby[old @lobby.size].id == old @arrived
+      and @ending != :complete
   } else {
     identical(self, old self)
   }
 
-  claim @directory == old @directory
+  claim @directory == old @directory and @directed == old @directed and @streak == old @streak
 
   if @ending is not none { return }
 
@@ -87,12 +91,20 @@ pub fn Game.send(edit self, place: Size, floor: Int, luck: Int) -> Verdict {
   require @ending is none and place < @lobby.size
 
   // The visitor is judged by the directory as it is now, whatever it said when they came in.
-  spec form = (old @lobby)[place].form
-  claim (result is :right) == (floor == (old @directory).floor_of(form))
+  spec sent = (old @lobby)[place]
+  claim (result is :right) == (floor == (old @directory).floor_of(sent.form))
   claim if result is :right {
-    @directory == old @directory and @lobby == (old @lobby)[..place] + (old @lobby)[place + 1..]
+    @directory == old @directory and @ending is none and @streak == old @streak + 1
   } else {
-    @directory.grew_from(old @directory, form) and @lobby.size == old @lobby.size
+    @directory.grew_from(old @directory, sent.form) and @streak == 0
+  }
+
+  // The others keep their order. Someone who is sent wrong rejoins the line behind them.
+  spec others = (old @lobby)[..place] + (old @lobby)[place + 1..]
+  claim if result is :right { @lobby == others }
+  claim if result is :wrong(_) {
+    sent_back = Visitor { ..sent, times_misdirected: sent.times_misdirected + 1 }
+    is_same_line(others + [sent_back], @lobby, @directory)
   }
 
   claim @arrived == old @arrived
@@ -122,17 +134,18 @@ pub fn Game.send(edit self, place: Size, floor: Int, luck: Int) -> Verdict {
   })
 }
 
+// Nobody is replaced or moved, or has a form taken away that they could still use.
+spec fn is_same_line(earlier: [Visitor], now: [Visitor], directory: Directory) -> Bool {
+  now.size == earlier.size and every place, was in earlier {
+    now[place] == Visitor { ..was, form: now[place].form }
+      and (now[place].form == was.form or not directory.can_divide(was.form))
+  }
+}
+
 // A form with an office to itself couldn't be mishandled without breaking a rule, so it goes by
 // mail, and its holder is given another. Returns false if there are none left to give.
 fn reissue_forms(edit lobby: List<Visitor>, directory: Directory, luck: Int) -> Bool {
-  claim lobby.size == old lobby.size
-
-  // Nobody loses their place, or has a form taken away that they could still use.
-  claim every place in 0..lobby.size {
-    was = (old lobby)[place]
-    lobby[place].id == was.id and (lobby[place] == was or not directory.can_divide(was.form))
-  }
-
+  claim is_same_line(old lobby, lobby, directory)
   claim if result {
     every visitor in lobby { directory.can_divide(visitor.form) }
   } else {
