@@ -12,8 +12,9 @@ pub data Visitor { key id: Int, form: Form, looks: Int, times_misdirected: Int =
 // The ministry is complete once every form has an office to itself.
 pub type Ending = overflowed | complete
 
-// `reissued` counts the visitors who were given a fresh form.
-pub data Mistake { form: Form, belonged_on: Int, opened: Office, reissued: Int }
+// `belonged_on` is a floor of the old directory, and `opened_on` of the new one. `reissued` counts
+// the visitors whose forms now go by mail, who were given fresh ones if any were left.
+pub data Mistake { form: Form, belonged_on: Int, opened: Office, opened_on: Int, reissued: Int }
 
 pub type Verdict = right | wrong(Mistake)
 
@@ -107,6 +108,16 @@ pub fn Game.send(edit self, place: Size, floor: Int, luck: Int) -> Verdict {
     is_same_line(others + [sent_back], @lobby, @directory)
   }
 
+  // The memorandum is written from the Mistake, so that has to say what really happened.
+  claim if result is :wrong(mistake) {
+    mistake.form == sent.form
+      and mistake.belonged_on == (old @directory).floor_of(sent.form)
+      and mistake.opened_on == @directory.floor_of(sent.form)
+      and mistake.opened == @directory.offices[mistake.opened_on - 1]
+      and (every office in (old @directory).offices { office.id != mistake.opened.id })
+      and mistake.reissued == (old @lobby).count(it => not @directory.can_divide(it.form))
+  }
+
   claim @arrived == old @arrived
 
   visitor = @lobby[place]
@@ -119,7 +130,7 @@ pub fn Game.send(edit self, place: Size, floor: Int, luck: Int) -> Verdict {
   }
 
   proposed = planning.propose_sign(@directory, visitor.form, luck)
-  new_floor = @directory.open_office(visitor.form, proposed)
+  opened_on = @directory.open_office(visitor.form, proposed)
   @mistakes += 1
   @streak = 0
   @lobby.push(Visitor { ..visitor, times_misdirected: visitor.times_misdirected + 1 })
@@ -129,7 +140,8 @@ pub fn Game.send(edit self, place: Size, floor: Int, luck: Int) -> Verdict {
   :wrong(Mistake {
     form: visitor.form,
     belonged_on,
-    opened: @directory.office_on(new_floor),
+    opened: @directory.office_on(opened_on),
+    opened_on,
     reissued,
   })
 }

@@ -32,16 +32,16 @@ view Welcome() {
 }
 
 view NewOffice(mistake: Mistake) {
-  live floor = mistake.belonged_on + 1
-
   <article class="memo">
     <h2>"Memorandum No. {day.game.mistakes}"</h2>
     <p>"That was {mistake.form.words()}. It belonged on {mistake.belonged_on}."</p>
     <p>
-      "So the {name_of(mistake.opened)} opens on {@floor}, for: "
+      "So the {name_of(mistake.opened)} opens on {mistake.opened_on}, for: "
       <strong>"{mistake.opened.sign.words()}."</strong>
     </p>
-    if @floor < day.game.directory.floors() { <p class="aside">"Everyone above moves up one."</p> }
+    if mistake.opened_on < day.game.directory.floors() {
+      <p class="aside">"Everyone above moves up one."</p>
+    }
     if mistake.reissued > 0 and day.game.ending != :complete {
       <p class="aside">
         "A form with its own office goes by mail, so {mistake.reissued.with_noun("visitor has", "visitors have")} a new one."
