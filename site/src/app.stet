@@ -4,13 +4,23 @@ import ./carrying { Carried }
 import ./closing { Closing }
 import ./day
 import ./desk { Desk }
-import ./game { lobby_capacity }
+import ./directory { Directory }
+import ./game { Game, lobby_capacity }
 import ./keys
 import ./lobby { Lobby }
 import ./personnel
 import ./sounds
 import ./tea_break { TeaBreak }
 import ./tower { Tower }
+
+// An office is built only by sending a visitor, which takes a drop or an order from the desk.
+claim never uses Directory.open_office except [Game.send]
+claim never uses Game.send except [day.send]
+claim never uses day.send except [carrying.drop, day.send_from_desk]
+
+// A fresh game or directory is made only as the page loads, or for a new day.
+claim never uses Game.new except [day.game_on_loading, day.start_over]
+claim never uses Directory.new except [Game.new]
 
 var shows_portrait = false
 

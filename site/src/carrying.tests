@@ -80,3 +80,13 @@ test "a tall tower scrolls under a visitor, and its hidden floors can't be dropp
   tab.pointer_up()
   expect tallies(tab)[..2] == ["0", "16"]
 }
+
+test "a visitor who is held while the line moves up is still the one who is sent" {
+  tab = open_tab("/")
+  pick_up(tab, "#visitor-1")
+  tab.point_at(css("#floor-3"), 30, 30)
+  for key in ["left", "2"] { tab.press(key) }
+  tab.pointer_up()
+  expect tallies(tab) == ["2", "3", "1/10"]
+  expect tab.is_visible("Visitor 1, with a pink form stamped Secret about cheese")
+}

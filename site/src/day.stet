@@ -8,7 +8,7 @@ pub data Trip { visitor: Visitor, office_id: Int, was_right: Bool }
 
 const tick = 100ms
 
-pub var game = opening_game()
+pub var game = game_on_loading()
 
 // This seeds the look of the day's new floors.
 pub var architect = roll()
@@ -35,7 +35,18 @@ pub live has_begun = @last_trip is not none
 pub live is_over = @game.ending is not none
 pub live is_building = @building_work_left > 0s
 
+// No proof follows a var, so this watches for an old game being put back, or a change that the
+// player isn't told of: the memorandum is always about the newest office, where it now stands.
+tested claim match @last_mistake {
+  some(mistake) => mistake.opened.id == @game.directory.floors() - 1
+    and @game.directory.offices.get(mistake.opened_on - 1) == mistake.opened
+  none => @game.mistakes == 0
+}
+
 fn roll() -> Int { Random.below(1_000_000_000) }
+
+// A claim can't name a var's first value, so the one in app.stet names this.
+fn game_on_loading() -> Game { opening_game() }
 
 fn opening_game() -> Game {
   var opening = Game()
@@ -86,6 +97,10 @@ pub action send_from_desk(floor: Int) {
 
 task run_clock {
   run while @has_clock and @has_begun and not @is_paused and not @is_over
+
+  // Time alone never sends anyone, or takes the tower down.
+  claim never uses Game.send
+  claim never uses start_over
 
   loop {
     await sleep(tick)

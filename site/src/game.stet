@@ -42,6 +42,12 @@ pub type Game {
     every ahead in 0..behind { @lobby[ahead].id != @lobby[behind].id }
   }
   claim every visitor in @lobby { visitor.id < @arrived }
+  // Only sending a visitor changes the directory, or disturbs anyone who is waiting.
+  claim every method except [send] {
+    @directory == old @directory
+      and @lobby.size >= old @lobby.size
+      and @lobby[..old @lobby.size] == old @lobby
+  }
 
 // The first visitors are one for each floor, and then one who fits two signs.
 const first_forms = [
