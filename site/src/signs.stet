@@ -27,7 +27,18 @@ pub data Sign {
   subject: Wanted<Subject> = :whatever,
 }
 
+// A reader takes a part of a form to fit if the sign names it, or names nothing of its kind.
+spec fn reads_as_fitting<T: Equal>(named: [T], value: T) -> Bool {
+  named.is_empty() or named.has(value)
+}
+
 pub fn Sign.fits(self, form: Form) -> Bool {
+  // Nothing decides a form's floor but the values that the signs spell out.
+  claim result
+    == (reads_as_fitting(@color.named(), form.color)
+      and reads_as_fitting(@stamp.named(), form.stamp)
+      and reads_as_fitting(@subject.named(), form.subject))
+
   @color.allows(form.color) and @stamp.allows(form.stamp) and @subject.allows(form.subject)
 }
 

@@ -2,16 +2,35 @@ import test_tabs { BrowserTab, css, open_tab, wait }
 import ./art/symbols { paper_of, stamp_outline, subject_outline }
 import ./forms { Color, Stamp, Subject }
 import ./player { send_right, send_wrong, tallies }
+import ./signs { all_signs }
 
 with test_tabs
 
+// Each word that a sign can use, with the attribute that draws its symbol.
+fn legend() -> List<(Text, Text)> {
+  Color.all.map(it => (Text(it.name), "fill=\"{paper_of(it)}\""))
+    + Stamp.all.map(it => (Text(it.name), "d=\"{stamp_outline(it)}\""))
+    + Subject.all.map(it => (Text(it.name), "d=\"{subject_outline(it)}\""))
+}
+
+test "no two words share a symbol" {
+  expect Set.of(legend().map(((_, shape)) => shape)).size == 4 + 4 + 6
+}
+
+test "every possible sign has a symbol for each of its words, and no others" {
+  set_time_limit(120s)
+  symbols = legend()
+  for sign in all_signs() {
+    words = sign.words().lower_ascii()
+    drawn = Symbols.html(sign).into_text()
+    for (word, shape) in symbols { expect drawn.contains(shape) == words.contains(word) }
+  }
+}
+
 fn expect_symbols_to_match_words(tab: BrowserTab, floor: Int) {
   words = tab.texts(css("#floor-{floor} .sign"))[0].lower_ascii()
-  drawn = Color.all.map(it => (Text(it.name), "[fill='{paper_of(it)}']"))
-    + Stamp.all.map(it => (Text(it.name), "[d='{stamp_outline(it)}']"))
-    + Subject.all.map(it => (Text(it.name), "[d='{subject_outline(it)}']"))
-  for (word, shape) in drawn {
-    expect (tab.count(css("#floor-{floor} .symbols {shape}")) == 1) == words.contains(word)
+  for (word, shape) in legend() {
+    expect (tab.count(css("#floor-{floor} .symbols [{shape}]")) == 1) == words.contains(word)
   }
 }
 
