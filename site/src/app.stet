@@ -4,6 +4,7 @@ import ./carrying { Carried }
 import ./closing { Closing }
 import ./day
 import ./desk { Desk }
+import ./dice { Dice, FairDice }
 import ./directory { Directory }
 import ./game { Game, lobby_capacity }
 import ./keys
@@ -12,6 +13,8 @@ import ./personnel
 import ./sounds
 import ./tea_break { TeaBreak }
 import ./tower { Tower }
+
+with Dice = FairDice {}
 
 // An office is built only by sending a visitor, which takes a drop or an order from the desk.
 claim never uses Directory.open_office except [Game.send]

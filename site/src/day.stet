@@ -1,4 +1,5 @@
 // The day that's being played, and everything that the player can do to it.
+import ./dice { Dice }
 import ./game { Game, Mistake, Visitor }
 import ./pace
 import ./personnel
@@ -11,7 +12,7 @@ const tick = 100ms
 pub var game = game_on_loading()
 
 // This seeds the look of the day's new floors.
-pub var architect = roll()
+pub var architect = Dice.roll()
 
 pub var last_trip: Trip? = none
 pub var last_mistake: Mistake? = none
@@ -43,14 +44,12 @@ tested claim match @last_mistake {
   none => @game.mistakes == 0
 }
 
-fn roll() -> Int { Random.below(1_000_000_000) }
-
 // A claim can't name a var's first value, so the one in app.stet names this.
 fn game_on_loading() -> Game { opening_game() }
 
 fn opening_game() -> Game {
   var opening = Game()
-  for _ in 0..3 { opening.admit(roll()) }
+  for _ in 0..3 { opening.admit(Dice.roll()) }
   opening
 }
 
@@ -64,7 +63,7 @@ pub fn send(id: Int, floor: Int) {
 
   visitor = @game.lobby[place]
   office_id = @game.directory.office_on(floor).id
-  verdict = @game.send(place, floor, roll())
+  verdict = @game.send(place, floor, Dice.roll())
   @last_trip = Trip { visitor, office_id, was_right: verdict is :right }
   @chosen_id = none
   match verdict {
@@ -72,7 +71,7 @@ pub fn send(id: Int, floor: Int) {
     :wrong(mistake) => call_the_builders(mistake)
   }
 
-  if not @has_clock { @game.admit(roll()) }
+  if not @has_clock { @game.admit(Dice.roll()) }
 }
 
 fn commend() {
@@ -118,7 +117,7 @@ fn mind_the_door() {
   if @until_next_visitor > 0s { return }
 
   sounds.open_door()
-  @game.admit(roll())
+  @game.admit(Dice.roll())
   @until_next_visitor = pace.gap_between_visitors(@time_open, @game.streak)
 }
 
@@ -137,7 +136,7 @@ task pause_on_leaving {
 
 pub fn start_over() {
   @game = opening_game()
-  @architect = roll()
+  @architect = Dice.roll()
   @last_trip = none
   @last_mistake = none
   @is_paused = false

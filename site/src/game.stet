@@ -19,7 +19,7 @@ pub data Mistake { form: Form, belonged_on: Int, opened: Office, opened_on: Int,
 pub type Verdict = right | wrong(Mistake)
 
 pub type Game {
-  pub readonly directory: Directory = Directory(),
+  pub readonly directory: Directory,
   pub readonly lobby: List<Visitor> = [],
   pub readonly arrived: Int = 0,
   pub readonly directed: Int = 0,
@@ -57,7 +57,7 @@ const first_forms = [
   Form { color: :blue, stamp: :void, subject: :geese },
 ]
 
-pub fn Game.new() -> Game { Game {} }
+pub fn Game.new() -> Game { Game { directory: Directory() } }
 
 pub fn Game.place_of(self, id: Int) -> Size? {
   // An id finds its own visitor, and nobody else.

@@ -17,7 +17,7 @@
 
 .top, .floor {
   display: grid;
-  grid-template: 100% / minmax(0, 1fr) var(--building);
+  grid-template: minmax(0, 1fr) / minmax(0, 1fr) var(--building);
   align-items: stretch;
   gap: 0;
   width: 100%;
@@ -25,11 +25,11 @@
 
 .top { height: calc(var(--row) * 1.3) }
 
-/* A dotted line leads from each sign to its story. */
+/* A dotted line leads from each sign to its story. A long sign makes its floor taller. */
 .floor {
   position: relative;
-  height: var(--row);
-  min-height: 0;
+  height: auto;
+  min-height: var(--row);
   padding: 0;
   border: 0;
   border-radius: 0;
@@ -86,7 +86,8 @@ hgroup p { margin: 0; color: var(--ink); font-size: 0.85rem; font-weight: 700 }
 .sign { font-size: clamp(12px, var(--row) * 0.3, 19px); font-weight: 700 }
 .name { color: #c3d3c5; font: italic clamp(11px, var(--row) * 0.26, 16px) / 1.15 var(--font-heading) }
 
-.drawing { justify-self: center; width: min(100%, var(--row) * 6); height: 100%; overflow: visible; pointer-events: none }
+/* A drawing fills its row, but has no say in the row's height. */
+.drawing { justify-self: center; width: min(100%, var(--row) * 6); height: 0; min-height: 100%; overflow: visible; pointer-events: none }
 
 .floor:focus-visible { z-index: 1; outline-offset: -3px }
 .newest { animation: wedge-in 0.55s cubic-bezier(0.3, 1.5, 0.6, 1) }
@@ -115,7 +116,7 @@ hgroup p { margin: 0; color: var(--ink); font-size: 0.85rem; font-weight: 700 }
 .answer { padding: 2px 8px; border: 4px double; background: white; color: #1d6b3a; font: 700 1rem var(--font-typed); text-transform: uppercase; rotate: -7deg; animation: thump 0.18s ease-in }
 .answer.refused { color: var(--red-tape) }
 
-@keyframes wedge-in { from { height: 0 } }
+@keyframes wedge-in { from { height: 0; min-height: 0 } to { height: var(--row); min-height: 0 } }
 @keyframes slide-in { from { translate: 100% 0 } }
 @keyframes fresh-paint { from { background: var(--red-tape) } }
 @keyframes fade { to { opacity: 0 } }

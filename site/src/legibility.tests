@@ -1,0 +1,101 @@
+// A sign only says enough if all of it can be seen.
+import test_tabs { BoundingBox, BrowserTab, css, open_tab, wait }
+import ./dice { Dice }
+import ./game { Game }
+import ./player { send_right, send_wrong }
+import ./signs { all_signs }
+
+const longest_sign = "Yellow forms stamped Approved about umbrellas or the moon"
+
+// A sign that has at most one "or", and doesn't repeat itself.
+fn is_concise(words: Str) -> Bool {
+  list = words.words().list()
+  Set.of(list).size == list.size
+}
+
+test "the planners write only concise signs, up to a complete ministry" (luck: Int) {
+  var game = Game()
+  game.admit(luck)
+  while game.ending is none {
+    wrong_floor = game.directory.floor_of(game.lobby[0].form) % game.directory.floors() + 1
+    _ = game.send(0, wrong_floor, luck +% game.mistakes)
+  }
+
+  for office in game.directory.offices { expect is_concise(office.sign.words()) }
+}
+
+test "no concise sign is longer than the one that's tried below" {
+  expect all_signs()
+      .map(sign => sign.words())
+      .filter(words => is_concise(words))
+      .map(words => words.size)
+      .max()
+    == longest_sign.size
+}
+
+type LoadedDice { luck: Int }
+
+LoadedDice is Dice {
+  fn roll(self) -> Int { @luck }
+}
+
+// Whether misdirecting the fifth visitor three times builds the longest sign.
+fn builds_longest_sign(luck: Int) -> Bool {
+  var game = Game()
+  for _ in 0..5 { game.admit(luck) }
+  if game.lobby[4].form.words() != "a yellow form stamped Approved about umbrellas" { return false }
+
+  for _ in 0..3 { _ = game.send(4, game.directory.floors(), luck) }
+  game.directory.offices.any(office => office.sign.words() == longest_sign)
+}
+
+fn dice_for_longest_sign() -> LoadedDice {
+  for luck in 0..100_000 {
+    if builds_longest_sign(luck) { return LoadedDice { luck } }
+  }
+
+  panic("the planners no longer write that sign")
+}
+
+fn is_inside(inner: BoundingBox, outer: BoundingBox) -> Bool {
+  outer.x <= inner.x
+    and inner.x + inner.width <= outer.x + outer.width
+    and outer.y <= inner.y
+    and inner.y + inner.height <= outer.y + outer.height
+}
+
+// The widths include both sides of each change of layout.
+fn windows_where_signs_spill(tab: BrowserTab, height: Int) -> List<Int> {
+  var widths = List<Int>()
+  for width in [320, 390, 699, 700, 1029, 1030, 1049, 1050, 1079, 1080, 1239, 1240, 1920] {
+    tab.resize(width, height)
+    floors = tab.bounding_boxes(css(".floor"))
+    plates = tab.bounding_boxes(css(".plate"))
+    var spills = tab.overflows_horizontally(css(".plate, .lettering"))
+    for row, lettering in tab.bounding_boxes(css(".lettering")) {
+      if not (is_inside(lettering, plates[row]) and is_inside(lettering, floors[row])) {
+        spills = true
+      }
+    }
+
+    if spills { widths.push(width) }
+  }
+
+  widths
+}
+
+test "the longest sign stays on its plate from the tallest row to the shortest"
+    with test_tabs, Dice = dice_for_longest_sign() {
+  set_time_limit(120s)
+  tab = open_tab("/")
+  tab.click("Play without the clock")
+  for _ in 0..4 { send_right(tab) }
+  for _ in 0..3 { send_wrong(tab) }
+  wait(3s)
+  expect tab.texts(css("#floor-4 .sign")) == [longest_sign]
+  expect [1080, 760, 560, 340].map(height => windows_where_signs_spill(tab, height))
+    == [[], [], [], []]
+
+  // The lowest of those windows did squeeze the rows to their shortest.
+  expect tab.bounding_box(css("#floor-1")).height == 30.0
+}
