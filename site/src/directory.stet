@@ -20,6 +20,11 @@ pub type Directory { pub readonly offices: List<Office> }
   claim every office in @offices { office.id < @offices.size }
 
 pub fn Directory.new() -> Directory {
+  claim every form: Form {
+    result.floor_of(form)
+      == (if form.subject == :geese { 3 } else if form.color == :blue { 2 } else { 1 })
+  }
+
   Directory {
     offices: [
       Office { id: 0, sign: Sign {} },

@@ -34,9 +34,7 @@ pub type Game {
   // The only way out of the lobby is to be sent to the right floor.
   claim @arrived == @directed + @lobby.size
   claim (@ending == :overflowed) == (@lobby.size > lobby_capacity)
-  claim if @ending == :complete {
-    every form: Form { not @directory.can_divide(form) }
-  }
+  claim (@ending == :complete) == every form: Form { not @directory.can_divide(form) }
   // No two visitors share an id, and the next one's is free.
   claim every behind in 0..@lobby.size {
     every ahead in 0..behind { @lobby[ahead].id != @lobby[behind].id }
@@ -57,7 +55,16 @@ const first_forms = [
   Form { color: :blue, stamp: :void, subject: :geese },
 ]
 
-pub fn Game.new() -> Game { Game { directory: Directory() } }
+pub fn Game.new() -> Game {
+  claim result.directory == Directory() and result.arrived == 0 and result.lobby.is_empty()
+
+  directory = Directory()
+
+  // Two of the first forms are about geese, so the ministry doesn't begin complete.
+  prove directory.floor_of(first_forms[1]) == directory.floor_of(first_forms[3])
+  prove directory.can_divide(first_forms[1])
+  Game { directory }
+}
 
 pub fn Game.place_of(self, id: Int) -> Size? {
   // An id finds its own visitor, and nobody else.
@@ -141,6 +148,8 @@ pub fn Game.send(edit self, place: Size, floor: Int, luck: Int) -> Verdict {
   @streak = 0
   @lobby.push(Visitor { ..visitor, times_misdirected: visitor.times_misdirected + 1 })
   reissued = @lobby.count(it => not @directory.can_divide(it.form))
+  prove (old @lobby) == (old @lobby)[..place] + [sent] + (old @lobby)[place + 1..]
+  prove reissued == (old @lobby).count(it => not @directory.can_divide(it.form))
   if not reissue_forms(edit @lobby, @directory, luck) { @ending = :complete }
 
   :wrong(Mistake {
