@@ -59,6 +59,13 @@ test "someone who waited through a mistake is judged by the new directory" {
   expect tab.texts(css(".answer")) == [answer]
 }
 
+test "someone who was picked and sent wrong leaves the desk to the first in line" {
+  tab = open_tab("/")
+  tab.click(css("#visitor-1"))
+  press_floor(tab, 1)
+  expect tab.texts(css(".paper dd")) == ["blue", "Approved", "hats"]
+}
+
 test "a double click sends only one visitor" {
   tab = open_tab("/")
   tab.double_click("Floor 2: Blue forms")

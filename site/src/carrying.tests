@@ -90,3 +90,17 @@ test "a visitor who is held while the line moves up is still the one who is sent
   expect tallies(tab) == ["2", "3", "1/10"]
   expect tab.is_visible("Visitor 1, with a pink form stamped Secret about cheese")
 }
+
+test "a tea break ends a drag, and so does leaving the window" {
+  tab = open_tab("/")
+  pick_up(tab, "#visitor-0")
+  tab.point_at(css("#floor-3"), 30, 30)
+  expect tab.is_visible(css(".carried"))
+  is_leaving = each(false, true)
+  if is_leaving { tab.hide() } else { tab.press("p") }
+  wait(1s)
+  if is_leaving { tab.show() } else { tab.press("escape") }
+  expect not tab.is_visible(css(".carried"))
+  tab.pointer_up()
+  expect tallies(tab) == ["0", "3", "3/10"]
+}

@@ -60,3 +60,33 @@ test "each office gets about as many visitors, whatever its size" {
     List.filled_by(300, luck => draw_form(directory, luck).map(form => directory.floor_of(form)))
   for floor in 1..=3 { expect 75 <= floors.count(it => it == floor) <= 125 }
 }
+
+type Place = Size where it < lobby_capacity
+type Move = admit | send_right(Place) | send_wrong(Place)
+
+// The claims say nothing of a call that panics, so this plays days of every shape.
+test "any day can be played, and its figures add up" (moves: List<(Move, Int)>) {
+  var game = game_with(3), waiting = 3, directed = 0, mistakes = 0
+  for (move, luck) in moves {
+    if game.ending is not none { break }
+    match move {
+      :send_right(place) if waiting > 0 => {
+        floor = game.directory.floor_of(game.lobby[place % waiting].form)
+        expect game.send(place % waiting, floor, luck) == :right
+        waiting -= 1
+        directed += 1
+      }
+      :send_wrong(place) if waiting > 0 => {
+        _ = game.misdirect(place % waiting, luck)
+        mistakes += 1
+      }
+      else => {
+        game.admit(luck)
+        waiting += 1
+      }
+    }
+
+    expect (game.lobby.size, game.directed, game.mistakes) == (waiting, directed, mistakes)
+    expect (game.ending == :overflowed) == (waiting == 11)
+  }
+}

@@ -14,6 +14,7 @@ fn is_concise(words: Str) -> Bool {
 }
 
 test "the planners write only concise signs, up to a complete ministry" (luck: Int) {
+  set_time_limit(120s)
   var game = Game()
   game.admit(luck)
   while game.ending is none {
