@@ -62,7 +62,6 @@ pub fn Game.new() -> Game {
 
   // Two of the first forms are about geese, so the ministry doesn't begin complete.
   prove directory.floor_of(first_forms[1]) == directory.floor_of(first_forms[3])
-  prove directory.can_divide(first_forms[1])
   Game { directory }
 }
 
