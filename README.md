@@ -33,24 +33,47 @@ and the game ends with a complete ministry in place of an overflowing lobby.
 
 ## The rules, and how they're kept
 
-These are proved, in directory.stet and game.stet:
+These are proved, in signs.stet, directory.stet and game.stet:
 
-- Every possible form belongs to exactly one floor, the highest whose sign fits it.
+- The directory begins with geese on three, other blue forms on two, and the rest on one.
+- Every possible form belongs to exactly one floor, the highest whose sign fits it. A sign fits when
+  it names each part of the form, or names nothing of that kind.
 - A visitor is judged right exactly when they're sent to their form's floor in the directory as it
   is at that moment.
-- Every mistake builds exactly one office, and nothing else does.
+- Every mistake builds exactly one office, and no other step of a game changes its directory.
 - The new office takes the mishandled form. All of its cases come from that form's old office, which
   keeps at least one. No other office gains or loses a case.
-- Only a visitor who is sent right leaves the lobby, and the lobby has overflowed exactly when it
-  holds more than its capacity. The other ending comes only when every form has its own office.
+- Only a visitor who is sent right leaves the lobby. A newcomer, or someone who is sent wrong, joins
+  the back of the line, and the others keep their order. Nobody's form is changed unless it now goes
+  by mail.
+- No two waiting visitors share an id, and nor do two offices.
+- The record that a memorandum is written from has the mishandled form, the floor that it belonged
+  on, the new office and its floor, and how many visitors' forms now go by mail.
+- The lobby has overflowed exactly when it holds more than its capacity. The other ending comes
+  exactly when every form has its own office.
+
+The compiler checks these of every handler and task on the page, by claims in app.stet and day.stet:
+
+- An office is built only by sending a visitor. That's done only by the code for a drop, or for an
+  order from the desk.
+- A fresh game or directory is made only by the code for loading the page, or for starting a new day.
+- The clock never sends anyone, or starts a new day.
+
+Those claims are about calls. They wouldn't notice day.stet putting back a copy of an earlier game,
+so a tested claim there checks, after each event of every page test, that the directory agrees with
+the latest memorandum. That a visitor who is sent is in the line, on a day that hasn't ended, is
+checked on every call.
 
 These are only tested:
 
-- The directory says enough to find the floor. The proofs take "fits" as the code defines it, so tests
-  check that a sign's words and symbols mean the same, and play whole days from the page's words.
-- The opening directory, the capacity of ten, the pace, and the choice of new signs and names.
-- The page sends the visitor that you meant to the floor that you meant, even if a drag is
-  interrupted or a key is held. Its figures, memoranda and portrait match the game.
+- The directory says enough to find the floor. The words and symbols of all 18,963 possible signs are
+  checked against the forms that they fit, and whole days are played from the page's words.
+- A sign isn't cut off. The longest that the planners have been seen to write is measured in 52
+  windows, from 320 pixels wide, down to the shortest row.
+- A step of the game doesn't panic. The proofs are about calls that return.
+- The capacity of ten, the pace, and the choice of new signs and names.
+- The page sends the visitor that you meant to the floor that you meant, even if the line moves, a
+  drag is interrupted or a key is held. Its figures, memoranda and portrait match the game.
 
 No test listens to the sounds.
 
@@ -61,7 +84,7 @@ All of it is in site/src.
 | Part | Files |
 |-|-|
 | Rules, with no vars or views | forms, signs, directory, planning, game, pace |
-| State and input | day, carrying, keys, personnel |
+| State and input | day, dice, carrying, keys, personnel |
 | Screens, words and noises | app, tower, lobby, desk, memo, tea_break, closing, remarks, sounds |
 | Drawings | art/ |
 
