@@ -1,7 +1,11 @@
 // A sign only says enough if all of it can be seen.
+import random
 import test_tabs { BoundingBox, BrowserTab, css, open_tab, wait }
 import ./dice { Dice }
+import ./directory { Directory }
+import ./forms { all_forms }
 import ./game { Game }
+import ./planning { propose_sign }
 import ./player { send_right, send_wrong }
 import ./signs { all_signs }
 
@@ -15,14 +19,19 @@ fn is_concise(words: Str) -> Bool {
 
 test "the planners write only concise signs, up to a complete ministry" (luck: Int) {
   set_time_limit(120s)
-  var game = Game()
-  game.admit(luck)
-  while game.ending is none {
-    wrong_floor = game.directory.floor_of(game.lobby[0].form) % game.directory.floors() + 1
-    _ = game.send(0, wrong_floor, luck +% game.mistakes)
+  var directory = Directory(), dice = random.new(luck), in_person = all_forms()
+  while not in_person.is_empty() {
+    at = dice.below(in_person.size)
+    form = in_person[at]
+    if directory.can_divide(form) {
+      _ = directory.open_office(form, propose_sign(directory, form, dice.below(1_000_000)))
+    } else {
+      _ = in_person.swap_remove(at)
+    }
   }
 
-  for office in game.directory.offices { expect is_concise(office.sign.words()) }
+  expect directory.floors() == 96
+  for office in directory.offices { expect is_concise(office.sign.words()) }
 }
 
 test "no concise sign is longer than the one that's tried below" {
