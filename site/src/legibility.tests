@@ -6,7 +6,7 @@ import ./directory { Directory }
 import ./forms { all_forms }
 import ./game { Game }
 import ./planning { propose_sign }
-import ./player { send_right, send_wrong }
+import ./player { give_up, send_right, send_wrong }
 import ./signs { all_signs }
 
 const longest_sign = "Yellow forms stamped Approved about umbrellas or the moon"
@@ -108,4 +108,19 @@ test "the longest sign stays on its plate from the tallest row to the shortest"
 
   // The lowest of those windows did squeeze the rows to their shortest.
   expect tab.bounding_box(css("#floor-1")).height == 30.0
+}
+
+test "a phone that's held sideways shows the opening directory, and then the portrait"
+    with test_tabs {
+  set_time_limit(120s)
+  tab = open_tab("/")
+  tab.resize(667, 331)
+  window = BoundingBox { x: 0.0, y: 0.0, width: 667.0, height: 331.0 }
+  tower = tab.bounding_box(css("#tower"))
+  expect tab.bounding_boxes(css(".floor")).count(floor => is_inside(floor, tower)) == 3
+  expect is_inside(tab.bounding_box(css("main")), window)
+
+  send_right(tab)
+  give_up()
+  expect is_inside(tab.bounding_box(css("#portrait")), tab.bounding_box(css(".gallery")))
 }
