@@ -124,3 +124,45 @@ test "a phone that's held sideways shows the opening directory, and then the por
   give_up()
   expect is_inside(tab.bounding_box(css("#portrait")), tab.bounding_box(css(".gallery")))
 }
+
+// These include both sides of each change of layout, and some sizes between them.
+const window_widths = [320, 390, 480, 559, 560, 640, 699, 700, 844, 1049, 1050, 1920]
+const window_heights = [200, 290, 340, 400, 479, 480, 559, 560, 620, 740, 1080]
+
+fn windows_that_fail(tab: BrowserTab, is_fine: fn() -> Bool) -> List<Text> {
+  var windows = List<Text>()
+  for width in window_widths {
+    for height in window_heights {
+      tab.resize(width, height)
+      if not is_fine() { windows.push("{width}x{height}") }
+    }
+  }
+
+  windows
+}
+
+// Whether each element is whole within the frame, and clear of the others.
+fn are_in_view(tab: BrowserTab, elements: Str, frame: Str) -> Bool {
+  boxes = tab.bounding_boxes(css(elements))
+  outer = tab.bounding_box(css(frame))
+  boxes.all(box => is_inside(box, outer) and boxes.count(other => other.overlaps(box)) == 1)
+}
+
+test "any window has room for the opening directory, the form and the lobby" with test_tabs {
+  set_time_limit(120s)
+  tab = open_tab("/")
+  wait(1s)
+  expect windows_that_fail(tab, () => {
+    are_in_view(tab, "hgroup, .floor", "#tower")
+      and are_in_view(tab, "header, #tower, .paper, .lobby", "main")
+      and not tab.overflows_horizontally(css("html, header, .paper"))
+  }) == []
+}
+
+test "any window has room for the whole portrait, with the headline" with test_tabs {
+  set_time_limit(120s)
+  tab = open_tab("/")
+  send_right(tab)
+  give_up()
+  expect windows_that_fail(tab, () => are_in_view(tab, "#portrait, .review h2", ".gallery")) == []
+}
