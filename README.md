@@ -68,7 +68,7 @@ These are only tested:
 
 - The directory says enough to find the floor. The words and symbols of all 18,963 possible signs are
   checked against the forms that they fit, and whole days are played from the page's words.
-- A sign isn't cut off. The longest that the planners have been seen to write is measured in 52
+- A sign isn't cut off. The longest that the planners have been seen to write is measured in 60
   windows, from 320 pixels wide, down to the shortest row.
 - A step of the game doesn't panic. The proofs are about calls that return.
 - The capacity of ten, the pace, and the choice of new signs and names.

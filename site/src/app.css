@@ -61,11 +61,17 @@ header button:hover { background: #fff2 }
 }
 
 @media (width < 700px) {
-  main { grid-template: "header" auto "tower" minmax(0, 1fr) "desk" auto "lobby" 108px / 100% }
+  main { grid-template: "header header" auto "desk tower" minmax(0, 1fr) "lobby lobby" 108px / 42% 58%; min-height: 290px }
   header { gap: 8px; padding: 2px 2px 2px 10px }
   h1 { font-size: 0.9rem; line-height: 1.1 }
   .tallies { gap: 8px }
   .tallies div { flex-direction: column; align-items: center; gap: 0 }
   .tallies dt { font-size: 0.6rem; letter-spacing: 0 }
   .tallies dd { font-size: 1.1rem }
+}
+
+/* On an upright phone the desk goes below the tower, and the page scrolls sooner than squeeze the
+   tower out. desk.css and closing.css change for the same windows. */
+@media (width < 560px) or ((width < 700px) and (height >= 480px)) {
+  main { grid-template: "header" auto "tower" minmax(0, 1fr) "desk" auto "lobby" 108px / 100%; min-height: 480px }
 }

@@ -37,7 +37,12 @@ dd { margin: 0; font: 700 1.2rem var(--font-heading); text-align: end }
 }
 
 @media (width < 700px) {
-  .gallery { grid-template: minmax(300px, 1fr) auto / 100%; gap: 10px; padding: 10px; overflow-y: auto }
+  .gallery { gap: 10px; padding: 10px; overflow-y: auto }
+  .review { align-self: safe center }
+}
+
+@media (width < 560px) or ((width < 700px) and (height >= 480px)) {
+  .gallery { grid-template: minmax(300px, 1fr) auto / 100% }
 }
 
 @media (width < 700px) or (height < 560px) {

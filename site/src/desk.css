@@ -47,7 +47,7 @@ dd :global(svg) { flex: none; font-size: 1.4em }
 }
 
 /* The height is fixed, so that a longer memorandum doesn't move the floors. */
-@media (width < 700px) {
+@media (width < 560px) or ((width < 700px) and (height >= 480px)) {
   .desk { height: 164px; background: #7a4a32 }
   .lull { color: var(--paper) }
 }

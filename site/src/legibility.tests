@@ -77,11 +77,13 @@ fn is_inside(inner: BoundingBox, outer: BoundingBox) -> Bool {
 // The widths include both sides of each change of layout.
 fn windows_where_signs_spill(tab: BrowserTab, height: Int) -> List<Int> {
   var widths = List<Int>()
-  for width in [320, 390, 699, 700, 1029, 1030, 1049, 1050, 1079, 1080, 1239, 1240, 1920] {
+  for width in [
+    320, 390, 559, 560, 699, 700, 1029, 1030, 1049, 1050, 1079, 1080, 1239, 1240, 1920,
+  ] {
     tab.resize(width, height)
     floors = tab.bounding_boxes(css(".floor"))
     plates = tab.bounding_boxes(css(".plate"))
-    var spills = tab.overflows_horizontally(css(".plate, .lettering"))
+    var spills = tab.overflows_horizontally(css(".plate, .lettering, .paper dl"))
     for row, lettering in tab.bounding_boxes(css(".lettering")) {
       if not (is_inside(lettering, plates[row]) and is_inside(lettering, floors[row])) {
         spills = true
@@ -103,6 +105,9 @@ test "the longest sign stays on its plate from the tallest row to the shortest"
   for _ in 0..3 { send_wrong(tab) }
   wait(3s)
   expect tab.texts(css("#floor-4 .sign")) == [longest_sign]
+
+  // The form on the desk is measured too, and this one has the longest words.
+  expect tab.texts(css(".paper dd")) == ["yellow", "Approved", "umbrellas"]
   expect [1080, 760, 560, 340].map(height => windows_where_signs_spill(tab, height))
     == [[], [], [], []]
 
