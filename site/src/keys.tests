@@ -52,3 +52,13 @@ test "a visitor who is sent by a key in the middle of a drag isn't sent again" {
   tab.pointer_up()
   expect tallies(tab).join(" ") == expected
 }
+
+test "a quick typist's numbers each send their own visitor" {
+  tab = open_tab("/")
+  for key in ["2", "3", "1"] {
+    tab.press(key)
+    wait(200ms)
+  }
+
+  expect tallies(tab) == ["3", "3", "0/10"]
+}
