@@ -1,5 +1,5 @@
 import test_tabs { BrowserTab, becomes_true, css, open_tab, wait }
-import ./player { send_right, send_wrong, tallies }
+import ./player { right_floor, send_right, send_wrong, tallies }
 
 with test_tabs
 
@@ -86,4 +86,51 @@ test "a streak draws a crowd, and a mistake thins it out again" {
   send_wrong(tab)
   expect someone_arrives_within(tab, 10s)
   expect not someone_arrives_within(tab, 4s)
+}
+
+type Press = digit | enter | click | double_click
+type Milliseconds = Int where 0 <= it <= 400
+type Presses = List<(Press, Milliseconds)> where it.size <= 8
+
+test "each right order sends exactly one visitor, however it's given and however soon" (
+  presses: Presses,
+) {
+  set_time_limit(120s)
+  tab = open_tab("/")
+  tab.click("Play without the clock")
+  var just_clicked = Set<Int>()
+  for earlier, (press, gap) in presses {
+    floor = right_floor(tab)
+    if press is :click | :double_click {
+      // Two quick clicks on one floor would be a double click.
+      if just_clicked.has(floor) {
+        wait(300ms)
+        just_clicked = Set()
+      }
+
+      just_clicked.add(floor)
+    }
+
+    match press {
+      :digit => tab.press("{floor}")
+      :enter => tab.press_in(css("#floor-{floor}"), "enter")
+      :click => tab.click(css("#floor-{floor}"))
+      :double_click => tab.double_click(css("#floor-{floor}"))
+    }
+
+    wait(Duration.from_ms(gap))
+    expect tallies(tab) == ["{earlier + 1}", "3", "3/10"]
+  }
+}
+
+test "a double press that makes a mistake makes only one" {
+  tab = open_tab("/")
+  is_typed = each(false, true)
+  if is_typed {
+    for key in ["1", "2"] { tab.press(key) }
+  } else {
+    tab.double_click(css("#floor-1"))
+  }
+
+  expect tallies(tab) == ["0", "4", "3/10"]
 }
