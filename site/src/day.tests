@@ -89,17 +89,20 @@ test "a streak draws a crowd, and a mistake thins it out again" {
 }
 
 type Press = digit | enter | click | double_click
-type Milliseconds = Int where 0 <= it <= 400
-type Presses = List<(Press, Milliseconds)> where it.size <= 8
 
-test "each right order sends exactly one visitor, however it's given and however soon" (
-  presses: Presses,
-) {
+// Each kind of press follows each kind, after each gap.
+fn hurried_presses() -> List<(Press, Duration)> {
+  [0ms, 100ms, 250ms].flat_map(gap => {
+    Press.all.flat_map(first => Press.all.flat_map(second => [(first, gap), (second, gap)]))
+  })
+}
+
+test "each right order sends exactly one visitor, however it's given and however soon" {
   set_time_limit(120s)
   tab = open_tab("/")
   tab.click("Play without the clock")
   var just_clicked = Set<Int>()
-  for earlier, (press, gap) in presses {
+  for earlier, (press, gap) in hurried_presses() {
     floor = right_floor(tab)
     if press is :click | :double_click {
       // Two quick clicks on one floor would be a double click.
@@ -118,7 +121,7 @@ test "each right order sends exactly one visitor, however it's given and however
       :double_click => tab.double_click(css("#floor-{floor}"))
     }
 
-    wait(Duration.from_ms(gap))
+    wait(gap)
     expect tallies(tab) == ["{earlier + 1}", "3", "3/10"]
   }
 }
