@@ -85,13 +85,14 @@ fn call_the_builders(mistake: Mistake) {
   if @has_clock { @building_work_left = pace.building_work }
 }
 
-// The pause keeps a double click from also sending the next visitor, whose form nobody has read.
 pub action send_from_desk(floor: Int) {
   skip if running
 
   visitor = @at_desk else return
   send(visitor.id, floor)
-  await sleep(300ms)
+
+  // A mistake renumbers the floors, so an order hard on its heels was meant for the old directory.
+  if @last_trip?.was_right == false { await sleep(300ms) }
 }
 
 task run_clock {

@@ -34,13 +34,22 @@ pub view Tower() {
 view Floor(office: Office, floor: Int) {
   live is_by_mail = day.game.directory.cases(floor).size == 1
 
+  // The pause keeps a double click from also sending the next visitor, whose form nobody has read.
+  action click() {
+    skip if running
+
+    day.send_from_desk(floor)
+    await sleep(300ms)
+  }
+
+  // Enter and Space come as clicks too, with a count of 0, and each of those is meant.
   <button
     id="floor-{floor}"
     class="plain floor"
     aria-label="Floor {floor}: {office.sign.words()}"
     class.target={carrying.target == floor}
     class.newest={day.last_mistake?.opened.id == office.id}
-    on.click={day.send_from_desk(floor)}
+    on.click={if event.click_count == 0 { day.send_from_desk(floor) } else { click() }}
     on.keydown.enter={if event.repeat { event.prevent_default() }}
   >
     <span class="plate">
