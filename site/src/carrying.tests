@@ -104,3 +104,13 @@ test "a tea break ends a drag, and so does leaving the window" {
   tab.pointer_up()
   expect tallies(tab) == ["0", "3", "3/10"]
 }
+
+test "the form can still be dragged after an arrow key has put another on the desk" {
+  tab = open_tab("/")
+  pick_up(tab, ".paper")
+  tab.point_at(css("#floor-2"), 30, 30)
+  tab.press("right")
+  tab.point_at(css("#floor-3"), 30, 30)
+  wait(50ms)
+  expect tab.texts(css(".target .floor-number")) == ["3"]
+}
