@@ -114,3 +114,30 @@ test "the form can still be dragged after an arrow key has put another on the de
   wait(50ms)
   expect tab.texts(css(".target .floor-number")) == ["3"]
 }
+
+type Distraction = pick_another | send_another | newcomer | resize
+
+test "whatever happens during a drag, the visitor follows the pointer to the floor that's lit" {
+  set_time_limit(120s)
+  tab = open_tab("/")
+  tab.press("2")
+  tab.click(css("#visitor-2"))
+  pick_up(tab, each(".paper", "#visitor-2"))
+  tab.point_at(css("#floor-3"), 30, 30)
+
+  distraction = each(Distraction.all)
+  match distraction {
+    :pick_another => tab.press("left")
+    :send_another => for key in ["left", "3"] { tab.press(key) }
+    :newcomer => wait(2s)
+    :resize => tab.resize(390, 760)
+  }
+
+  tab.point_at(css("#floor-1"), 30, 10)
+  wait(50ms)
+  expect tab.texts(css(".target .floor-number")) == ["1"]
+  expect tab.bounding_box(css(".carried")).overlaps(tab.bounding_box(css("#floor-1")))
+
+  tab.pointer_up()
+  expect tab.texts(css("#floor-1 .answer")) == ["Received"] and tab.count(css("#visitor-2")) == 0
+}
