@@ -11,12 +11,10 @@ pub view Desk() {
     <Memo/>
     <div class="blotter" aria-live="polite">
       if day.at_desk is some(visitor) {
-        <Paper
-          key={visitor.id}
-          form={visitor.form}
-          on.pointerdown={carrying.grab(visitor.id, event)}
-          on.pointermove={carrying.follow(event)}
-        />
+        // The paper can be replaced during a drag, so the pointer is held by something that stays.
+        <div on.pointerdown={carrying.grab(visitor.id, event)} on.pointermove={carrying.follow(event)}>
+          <Paper key={visitor.id} form={visitor.form}/>
+        </div>
         <p class="remark">"“{remarks.remark_of(visitor)}”"</p>
       } else {
         <p class="lull">"Nobody is waiting. Enjoy it."</p>
@@ -25,8 +23,8 @@ pub view Desk() {
   </section>
 }
 
-view Paper(form: Form, ...div) {
-  <div class="paper" style.background-color={paper_of(form.color)} ...>
+view Paper(form: Form) {
+  <div class="paper" style.background-color={paper_of(form.color)}>
     <h2>"Request for Attention"</h2>
     <dl>
       <div><dt>"Color"</dt><dd>{form.color.name}</dd></div>
