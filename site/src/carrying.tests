@@ -141,3 +141,10 @@ test "whatever happens during a drag, the visitor follows the pointer to the flo
   tab.pointer_up()
   expect tab.texts(css("#floor-1 .answer")) == ["Received"] and tab.count(css("#visitor-2")) == 0
 }
+
+test "the last in line, dragged to the wrong floor, leaves the desk to the first" {
+  tab = open_tab("/")
+  wait(1s)
+  tab.drag(css("#visitor-2"), css("#floor-3"))
+  expect tab.texts(css(".paper dd")) == ["blue", "Approved", "hats"]
+}
