@@ -148,3 +148,35 @@ test "the last in line, dragged to the wrong floor, leaves the desk to the first
   tab.drag(css("#visitor-2"), css("#floor-3"))
   expect tab.texts(css(".paper dd")) == ["blue", "Approved", "hats"]
 }
+
+type Way = by_mouse | by_finger | by_form | by_key_while_held
+
+test "whoever is sent wrong, in whatever way, the first in line is next at the desk" {
+  set_time_limit(120s)
+  tab = open_tab("/")
+  wait(1s)
+  (visitor, wrong_floor) = each(("#visitor-0", 3), ("#visitor-1", 2), ("#visitor-2", 3))
+  floor = css("#floor-{wrong_floor}")
+  match each(Way.all) {
+    :by_mouse => tab.drag(css(visitor), floor)
+    :by_finger => {
+      tab.finger_down(css(visitor), 40, 60)
+      tab.finger_move(floor, 30, 30)
+      tab.finger_up()
+    }
+    :by_form => {
+      tab.press_in(css(visitor), "enter")
+      tab.drag(css(".paper"), floor)
+    }
+    :by_key_while_held => {
+      pick_up(tab, visitor)
+      tab.point_at(floor, 30, 30)
+      tab.press("{wrong_floor}")
+      tab.pointer_up()
+    }
+  }
+
+  expect tallies(tab) == ["0", "4", "3/10"]
+  expect tab.name_of(css(visitor)).starts_with("Visitor 3,")
+  expect tab.name_of(css(".visitor[aria-pressed='true']")).starts_with("Visitor 1,")
+}
