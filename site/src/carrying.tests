@@ -38,6 +38,13 @@ test "a visitor who is dropped anywhere else goes back to their place" {
   expect tallies(tab) == ["0", "3", "3/10"] and not tab.is_visible(css(".carried"))
 }
 
+test "a tap picks a visitor" {
+  tab = open_tab("/")
+  wait(1s)
+  tab.tap(css("#visitor-1"))
+  expect tab.texts(css(".paper dd")) == ["yellow", "Urgent", "geese"]
+}
+
 test "a finger sends a visitor, unless the touch is interrupted" {
   tab = open_tab("/")
   wait(1s)

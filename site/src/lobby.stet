@@ -25,6 +25,8 @@ pub view Lobby() {
   </section>
 }
 
+// A pointer picks a visitor as it goes down. The click that ends a drag would pick them again after
+// they've been sent, so only a key's click, whose count is 0, picks anyone.
 view InLine(visitor: Visitor, place: Int) {
   <button
     id="visitor-{visitor.id}"
@@ -33,7 +35,7 @@ view InLine(visitor: Visitor, place: Int) {
     aria-label="Visitor {place + 1}, with {visitor.form.words()}"
     aria-pressed={day.at_desk?.id == visitor.id}
     class.lifted={carrying.lifted?.id == visitor.id}
-    on.click={day.choose(visitor.id)}
+    on.click={if event.click_count == 0 { day.choose(visitor.id) }}
     on.pointerdown={carrying.grab(visitor.id, event)}
     on.pointermove={carrying.follow(event)}
   >
