@@ -20,10 +20,14 @@ with Dice = FairDice {}
 claim never uses Directory.open_office except [Game.send]
 claim never uses Game.send except [day.send]
 claim never uses day.send except [carrying.drop, day.send_from_desk]
+claim never uses day.send_from_desk except [Tower, keys.press]
 
 // A fresh game or directory is made only as the page loads, or for a new day.
 claim never uses Game.new except [day.game_on_loading, day.start_over]
 claim never uses Directory.new except [Game.new]
+
+// A tower is thrown away only from the two screens that offer a new day.
+claim never uses day.start_over except [TeaBreak, Closing]
 
 var shows_portrait = false
 

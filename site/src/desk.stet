@@ -12,7 +12,10 @@ pub view Desk() {
     <div class="blotter" aria-live="polite">
       if day.at_desk is some(visitor) {
         // The paper can be replaced during a drag, so the pointer is held by something that stays.
-        <div on.pointerdown={carrying.grab(visitor.id, event)} on.pointermove={carrying.follow(event)}>
+        <div
+          on.pointerdown={carrying.grab(visitor.id, event)}
+          on.pointermove={carrying.follow(event)}
+        >
           <Paper key={visitor.id} form={visitor.form}/>
         </div>
         <p class="remark">"“{remarks.remark_of(visitor)}”"</p>
