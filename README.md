@@ -13,7 +13,8 @@ one has been tried only in Chromium.
 
 Each visitor holds a form with a color, a stamp and a subject. Read down the directory, and drag them
 to the first floor whose sign fits. You can also press a floor, type its number up to 9, or use the
-arrow keys and Enter. P pauses.
+arrow keys and Enter. P pauses. Quick presses all count, except a second click on the same floor, or
+a press just after a mistake, within 0.3 seconds.
 
 Send someone wrong and they rejoin the line, while a new office is wedged in just above the one that
 they needed. The floors above it are renumbered. A streak draws a crowd, and building work shuts the
@@ -24,12 +25,19 @@ get a portrait of your tower to save. If you play without the clock, one visitor
 that you send. Your best timed score and the mute button outlast a reload, but a day in progress
 doesn't.
 
-## One question that the brief leaves open
+## Questions that the brief leaves open
 
-There are 96 possible forms, so an office can be left with just one, and it then has no proper share
-to give away. So that every mistake can still build an office, such a form goes by mail: nobody
-brings it, and anyone who is waiting with it is given another. After 93 mistakes no forms are left,
-and the game ends with a complete ministry in place of an overflowing lobby.
+**What happens when an office can't be divided?** There are 96 possible forms, so an office can be
+left with just one, and it then has no proper share to give away. So that every mistake can still
+build an office, such a form goes by mail: nobody brings it, and anyone who is waiting with it is
+given another. After 93 mistakes no forms are left, and the game ends with a complete ministry in
+place of an overflowing lobby.
+
+**Should a tower be kept?** A reload, "Start over" or "Start a new day" throws it away without
+asking, even if its portrait hasn't been saved. The page could ask first, or keep the last portrait.
+
+**Should floors above 9 be typed?** A digit sends the visitor at once, so typing 12 sends them to 1,
+which is a mistake. Waiting for a second digit would slow down the floors that have only one.
 
 ## The rules, and how they're kept
 
@@ -54,15 +62,17 @@ These are proved, in signs.stet, directory.stet and game.stet:
 
 The compiler checks these of every handler and task on the page, by claims in app.stet and day.stet:
 
-- An office is built only by sending a visitor. That's done only by the code for a drop, or for an
-  order from the desk.
+- An office is built only by sending a visitor. That's done only by the code for a drop, for the
+  tower's floors, or for the keys.
 - A fresh game or directory is made only by the code for loading the page, or for starting a new day.
+  Only the tea break and the closing screen can start one.
 - The clock never sends anyone, or starts a new day.
 
 Those claims are about calls. They wouldn't notice day.stet putting back a copy of an earlier game,
 so a tested claim there checks, after each event of every page test, that the directory agrees with
-the latest memorandum. That a visitor who is sent is in the line, on a day that hasn't ended, is
-checked on every call.
+the latest memorandum. A copy with the same directory would get past that too, and is left to the
+tests of the day's figures. That a visitor who is sent is in the line, on a day that hasn't ended,
+is checked on every call.
 
 These are only tested:
 
@@ -70,10 +80,13 @@ These are only tested:
   checked against the forms that they fit, and whole days are played from the page's words.
 - A sign isn't cut off. The longest that the planners have been seen to write is measured in 60
   windows, from 320 pixels wide, down to the shortest row.
+- There's room for the opening directory, the form, the lobby and the portrait, in 132 windows from
+  320 by 200 up. In the smallest of them the page scrolls.
 - A step of the game doesn't panic. The proofs are about calls that return.
 - The capacity of ten, the pace, and the choice of new signs and names.
 - The page sends the visitor that you meant to the floor that you meant, even if the line moves, a
-  drag is interrupted or a key is held. Its figures, memoranda and portrait match the game.
+  drag is interrupted, a key is held or you're quick. Its figures, memoranda and portrait match the
+  game.
 
 No test listens to the sounds.
 
