@@ -14,7 +14,8 @@ one has been tried only in Chromium.
 Each visitor holds a form with a color, a stamp and a subject. Read down the directory, and drag them
 to the first floor whose sign fits. You can also press a floor, type its number up to 9, or use the
 arrow keys and Enter. P pauses. Quick presses all count, except a second click on the same floor, or
-a press just after a mistake, within 0.3 seconds.
+a press just after a mistake, within 0.3 seconds. A press with Ctrl held doesn't pick up a visitor or
+their form.
 
 Send someone wrong and they rejoin the line, while a new office is wedged in just above the one that
 they needed. The floors above it are renumbered. A streak draws a crowd, and building work shuts the
@@ -25,19 +26,15 @@ get a portrait of your tower to save. If you play without the clock, one visitor
 that you send. Your best timed score and the mute button outlast a reload, but a day in progress
 doesn't.
 
-## Questions that the brief leaves open
+"Start over", in the tea break, asks first once anyone has been sent that day, and says how many
+floors and directed visitors would be lost. "Keep my tower" or Escape goes back to the break.
+A reload or "Start a new day" throws the tower away without asking, even if its portrait hasn't been
+saved. The portrait has a caption for every floor, however small that makes them.
 
-**What happens when an office can't be divided?** There are 96 possible forms, so an office can be
-left with just one, and it then has no proper share to give away. So that every mistake can still
-build an office, such a form goes by mail: nobody brings it, and anyone who is waiting with it is
-given another. After 93 mistakes no forms are left, and the game ends with a complete ministry in
-place of an overflowing lobby.
-
-**Should a tower be kept?** A reload, "Start over" or "Start a new day" throws it away without
-asking, even if its portrait hasn't been saved. The page could ask first, or keep the last portrait.
-
-**Should floors above 9 be typed?** A digit sends the visitor at once, so typing 12 sends them to 1,
-which is a mistake. Waiting for a second digit would slow down the floors that have only one.
+There are 96 possible forms, so an office can be left with just one, and it then has no proper share
+to give away. So that every mistake can still build an office, such a form goes by mail: nobody
+brings it, and anyone who is waiting with it is given another. After 93 mistakes no forms are left,
+and the game ends at 96 floors, with a complete ministry in place of an overflowing lobby.
 
 ## The rules, and how they're kept
 
