@@ -187,3 +187,17 @@ test "whoever is sent wrong, in whatever way, the first in line is next at the d
   expect tab.name_of(css(visitor)).starts_with("Visitor 3,")
   expect tab.name_of(css(".visitor[aria-pressed='true']")).starts_with("Visitor 1,")
 }
+
+test "a press just after a dragged mistake is dropped, and a later one counts" {
+  tab = open_tab("/")
+  wait(1s)
+  tab.drag(css("#visitor-0"), css("#floor-1"))
+  wait(100ms)
+  is_typed = each(false, true)
+  if is_typed { tab.press("3") } else { tab.click(css("#floor-3")) }
+  expect tallies(tab) == ["0", "4", "3/10"]
+
+  wait(400ms)
+  tab.press("4")
+  expect tallies(tab) == ["1", "4", "2/10"]
+}
