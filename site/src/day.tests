@@ -137,3 +137,37 @@ test "a double press that makes a mistake makes only one" {
 
   expect tallies(tab) == ["0", "4", "3/10"]
 }
+
+type Way = digit | enter | space | click | tap | drag
+
+fn send_by(tab: BrowserTab, way: Way, floor: Int) {
+  target = css("#floor-{floor}")
+  match way {
+    :digit => tab.press("{floor}")
+    :enter => tab.press_in(target, "enter")
+    :space => tab.press_in(target, "space")
+    :click => tab.click(target)
+    :tap => tab.tap(target)
+    :drag => tab.drag(css(".paper"), target)
+  }
+}
+
+test "however a mistake is made, nobody is sent in any way for 0.3 seconds, and no longer" {
+  set_time_limit(120s)
+  tab = open_tab("/")
+  mistake = each(Way.all)
+  for hasty in Way.all {
+    tab.reload()
+    wait(1s)
+    send_by(tab, mistake, 1)
+    for (gap, floor) in [(0ms, 2), (280ms, 4)] {
+      wait(gap)
+      send_by(tab, hasty, floor)
+      expect [Text(hasty.name)] + tallies(tab) == [hasty.name, "0", "4", "3/10"]
+    }
+
+    wait(30ms)
+    tab.press("4")
+    expect tallies(tab) == ["1", "4", "2/10"]
+  }
+}
