@@ -59,7 +59,7 @@ pub fn choose(id: Int) { @chosen_id = id }
 
 pub fn send(id: Int, floor: Int) {
   place = @game.place_of(id) else return
-  if @is_over or @is_paused { return }
+  if @is_over or @is_paused or let_dust_settle.running { return }
 
   visitor = @game.lobby[place]
   office_id = @game.directory.office_on(floor).id
@@ -83,16 +83,20 @@ fn call_the_builders(mistake: Mistake) {
   sounds.groan_and_hammer()
   @last_mistake = mistake
   if @has_clock { @building_work_left = pace.building_work }
+  let_dust_settle()
 }
 
-pub action send_from_desk(floor: Int) {
-  skip if running
+// A mistake renumbers the floors, so an order hard on its heels was meant for the old directory.
+// Nobody is sent while this runs.
+action let_dust_settle() {
+  restart if running
 
+  await sleep(300ms)
+}
+
+pub fn send_from_desk(floor: Int) {
   visitor = @at_desk else return
   send(visitor.id, floor)
-
-  // A mistake renumbers the floors, so an order hard on its heels was meant for the old directory.
-  if @last_trip?.was_right == false { await sleep(300ms) }
 }
 
 task run_clock {
