@@ -1,5 +1,5 @@
 import test_tabs { css, open_tab, wait }
-import ./player { tallies }
+import ./player { open_tower, serve_until_form_for, tallies }
 
 with test_tabs
 
@@ -61,4 +61,18 @@ test "a quick typist's numbers each send their own visitor" {
   }
 
   expect tallies(tab) == ["3", "3", "0/10"]
+}
+
+test "typing 1 and then 0 sends the visitor to floor 10" {
+  set_time_limit(120s)
+  tab = open_tower(12)
+  serve_until_form_for(tab, 10)
+  directed = tallies(tab)[0].to_int() else panic("that isn't a number")
+  tab.press("1")
+  expect tallies(tab)[..2] == ["{directed}", "12"]
+
+  wait(2s)
+  tab.press("0")
+  expect tallies(tab)[..2] == ["{directed + 1}", "12"]
+  expect tab.texts(css("#floor-10 .answer")) == ["Received"]
 }

@@ -1,5 +1,5 @@
 // Plays as a person would, knowing only the words that are on the page.
-import test_tabs { BrowserTab, css, wait }
+import test_tabs { BrowserTab, becomes_true, css, open_tab, wait }
 
 const kinds: List<List<Text>> = [
   ["blue", "pink", "yellow", "green"],
@@ -38,3 +38,21 @@ pub fn tallies(tab: BrowserTab) -> List<Text> { tab.texts(css(".tallies dd")) }
 
 // Leaves the desk for long enough that the lobby overflows.
 pub fn give_up() { wait(70s) }
+
+// Sends visitors right until the form on the desk belongs on this floor.
+pub fn serve_until_form_for(tab: BrowserTab, floor: Int) {
+  for _ in 0..100 {
+    expect becomes_true(10s, () => tab.is_visible(css(".paper")))
+    if right_floor(tab) == floor { return }
+    send_right(tab)
+  }
+
+  panic("nobody comes for floor {floor}")
+}
+
+// Opens the page, and makes mistakes until the tower has this many floors.
+pub fn open_tower(floors: Int) -> BrowserTab {
+  tab = open_tab("/")
+  for _ in 3..floors { send_wrong(tab) }
+  tab
+}
