@@ -1,5 +1,5 @@
 import test_tabs { css, open_tab, wait }
-import ./player { open_tower, serve_until_form_for, tallies }
+import ./player { open_tower, right_floor, serve_until_form_for, tallies }
 
 with test_tabs
 
@@ -75,4 +75,23 @@ test "typing 1 and then 0 sends the visitor to floor 10" {
   tab.press("0")
   expect tallies(tab)[..2] == ["{directed + 1}", "12"]
   expect tab.texts(css("#floor-10 .answer")) == ["Received"]
+}
+
+// Every order here is a mistake, so the tower has each height in turn.
+test "a typed floor is the one that answers, however tall the tower is" {
+  set_time_limit(240s)
+  tab = open_tab("/")
+  for floors in 3..96 {
+    // The top floor, and those on both sides of the last digit that needs an Enter.
+    wanted = [floors, max(floors / 10, 1), floors / 10 + 1][floors % 3]
+    belongs_on = right_floor(tab)
+    floor = if wanted == belongs_on { wanted % floors + 1 } else { wanted }
+    for digit in "{floor}".chars { tab.press("{digit}") }
+    if floor * 10 <= floors { tab.press("enter") }
+
+    answers_from = if floor > belongs_on { floor + 1 } else { floor }
+    expect tab.texts(css(".floor:has(.answer) .floor-number")) == ["{answers_from}"]
+    expect tallies(tab)[..2] == ["0", "{floors + 1}"]
+    wait(400ms)
+  }
 }
