@@ -4,8 +4,12 @@ import ./game { Game, Mistake, Visitor }
 import ./pace
 import ./personnel
 import ./sounds
+import ./typing { Digit, read_digit }
 
 pub data Trip { visitor: Visitor, office_id: Int, was_right: Bool }
+
+// A digit that waits for another, and who was at the desk when it was typed.
+data HalfTyped { digit: Digit, visitor_id: Int }
 
 const tick = 100ms
 
@@ -18,6 +22,7 @@ pub var last_trip: Trip? = none
 pub var last_mistake: Mistake? = none
 pub var is_paused = false
 var chosen_id: Int? = none
+var half_typed: HalfTyped? = none
 
 // Without the clock, a visitor comes in each time that one is sent, so only mistakes fill the
 // lobby.
@@ -35,6 +40,7 @@ pub live at_desk: Visitor? =
 pub live has_begun = @last_trip is not none
 pub live is_over = @game.ending is not none
 pub live is_building = @building_work_left > 0s
+pub live waiting_digit: Digit? = @half_typed?.digit
 
 // No proof follows a var, so this watches for an old game being put back, or a change that the
 // player isn't told of: the memorandum is always about the newest office, where it now stands.
@@ -42,6 +48,11 @@ tested claim match @last_mistake {
   some(mistake) => mistake.opened.id == @game.directory.floors() - 1
     and @game.directory.offices.get(mistake.opened_on - 1) == mistake.opened
   none => @game.mistakes == 0
+}
+
+// A digit waits only during play, and only while the visitor that it was typed for is at the desk.
+tested claim if @half_typed is some(typed) {
+  @at_desk?.id == typed.visitor_id and not @is_paused and not @is_over
 }
 
 // A claim can't name a var's first value, so the one in app.stet names this.
@@ -55,7 +66,10 @@ fn opening_game() -> Game {
 
 pub fn set_clock(is_on: Bool) { @has_clock = is_on }
 
-pub fn choose(id: Int) { @chosen_id = id }
+pub fn choose(id: Int) {
+  if id != @half_typed?.visitor_id { forget_digit() }
+  @chosen_id = id
+}
 
 pub fn send(id: Int, floor: Int) {
   place = @game.place_of(id) else return
@@ -66,6 +80,7 @@ pub fn send(id: Int, floor: Int) {
   verdict = @game.send(place, floor, Dice.roll())
   @last_trip = Trip { visitor, office_id, was_right: verdict is :right }
   @chosen_id = none
+  forget_digit()
   match verdict {
     :right => commend()
     :wrong(mistake) => call_the_builders(mistake)
@@ -99,6 +114,21 @@ pub fn send_from_desk(floor: Int) {
   send(visitor.id, floor)
 }
 
+pub fn type_digit(digit: Digit) {
+  visitor = @at_desk else return
+  if @is_over or @is_paused { return }
+
+  reading = read_digit(@waiting_digit, digit, @game.directory.floors())
+  forget_digit()
+  match reading {
+    :waits => @half_typed = HalfTyped { digit, visitor_id: visitor.id }
+    :floor(floor) => send_from_desk(floor)
+    :no_such_floor => {}
+  }
+}
+
+pub fn forget_digit() { @half_typed = none }
+
 task run_clock {
   run while @has_clock and @has_begun and not @is_paused and not @is_over
 
@@ -123,10 +153,14 @@ fn mind_the_door() {
 
   sounds.open_door()
   @game.admit(Dice.roll())
+  if @is_over { forget_digit() }
   @until_next_visitor = pace.gap_between_visitors(@time_open, @game.streak)
 }
 
-pub fn pause() { @is_paused = not @is_over }
+pub fn pause() {
+  @is_paused = not @is_over
+  forget_digit()
+}
 
 pub fn resume() { @is_paused = false }
 

@@ -2,6 +2,7 @@
 import page
 import widgets/shortcuts { Command }
 import ./day
+import ./typing { Digit }
 
 pub type Order = aim(floors_up: Int) | pick(places_back: Int) | tea_break
 
@@ -48,8 +49,25 @@ fn pick(places_back: Int) {
 }
 
 fn send_by_number(event: KeyEvent) {
-  if event.repeat or event.ctrl or event.alt or event.meta { return }
+  if event.repeat { return }
 
-  floor = event.key.to_int() else return
-  if 1 <= floor <= day.game.directory.floors() { day.send_from_desk(floor) }
+  match event.key {
+    "Enter" => send_to_waiting_digit(event)
+    "Backspace" | "Escape" => day.forget_digit()
+    else => if digit_of(event) is some(digit) { day.type_digit(digit) }
+  }
+}
+
+fn send_to_waiting_digit(enter: KeyEvent) {
+  floor = day.waiting_digit else return
+
+  // Otherwise it would also press whatever has the focus.
+  enter.prevent_default()
+  day.forget_digit()
+  day.send_from_desk(floor)
+}
+
+fn digit_of(event: KeyEvent) -> Digit? {
+  if event.ctrl or event.alt or event.meta { return none }
+  Digit.of(try event.key.to_int())
 }

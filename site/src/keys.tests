@@ -1,5 +1,7 @@
 import test_tabs { css, open_tab, wait }
-import ./player { open_tower, right_floor, serve_until_form_for, tallies }
+import ./player {
+  answering_floor, directed, open_tower, right_floor, serve_until_form_for, tallies,
+}
 
 with test_tabs
 
@@ -67,13 +69,13 @@ test "typing 1 and then 0 sends the visitor to floor 10" {
   set_time_limit(120s)
   tab = open_tower(12)
   serve_until_form_for(tab, 10)
-  directed = tallies(tab)[0].to_int() else panic("that isn't a number")
+  before = directed(tab)
   tab.press("1")
-  expect tallies(tab)[..2] == ["{directed}", "12"]
+  expect tallies(tab)[..2] == ["{before}", "12"]
 
   wait(2s)
   tab.press("0")
-  expect tallies(tab)[..2] == ["{directed + 1}", "12"]
+  expect tallies(tab)[..2] == ["{before + 1}", "12"]
   expect tab.texts(css("#floor-10 .answer")) == ["Received"]
 }
 
@@ -90,7 +92,7 @@ test "a typed floor is the one that answers, however tall the tower is" {
     if floor * 10 <= floors { tab.press("enter") }
 
     answers_from = if floor > belongs_on { floor + 1 } else { floor }
-    expect tab.texts(css(".floor:has(.answer) .floor-number")) == ["{answers_from}"]
+    expect answering_floor(tab) == answers_from
     expect tallies(tab)[..2] == ["0", "{floors + 1}"]
     wait(400ms)
   }

@@ -36,6 +36,15 @@ pub fn send_wrong(tab: BrowserTab) {
 // The numbers of visitors directed, of floors, and of visitors waiting.
 pub fn tallies(tab: BrowserTab) -> List<Text> { tab.texts(css(".tallies dd")) }
 
+pub fn directed(tab: BrowserTab) -> Int {
+  tallies(tab)[0].to_int() else panic("that isn't a number")
+}
+
+// The floor that has just received or refused someone, if there is one.
+pub fn answering_floor(tab: BrowserTab) -> Int? {
+  (try tab.texts(css(".floor:has(.answer) .floor-number")).first()).to_int()
+}
+
 // Leaves the desk for long enough that the lobby overflows.
 pub fn give_up() { wait(70s) }
 

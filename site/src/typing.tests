@@ -1,0 +1,129 @@
+import test_tabs { BrowserTab, becomes_true, css, wait }
+import ./player {
+  answering_floor, directed, give_up, open_tower, right_floor, send_right, send_wrong,
+  serve_until_form_for, tallies,
+}
+
+with test_tabs
+
+fn press_keys(tab: BrowserTab, keys: Str) {
+  for key in keys.words() { tab.press(key) }
+}
+
+// Everyone who is sent is either directed, or gets a floor built.
+fn times_sent(tab: BrowserTab) -> Int { directed(tab) + tab.count(css(".floor")) - 3 }
+
+test "Enter sends the visitor to the waiting digit's floor, and doesn't press what has the focus" {
+  set_time_limit(120s)
+  tab = open_tower(12)
+  for focused in [
+    "#floor-5",
+    ".visitor[aria-pressed='true']",
+    "[aria-label='Mute']",
+    "[aria-label='Tea break']",
+  ] {
+    serve_until_form_for(tab, 1)
+    before = directed(tab)
+    tab.focus(css(focused))
+    tab.press("1")
+    tab.key_down("enter")
+    wait(500ms)
+    tab.key_repeat("enter")
+    tab.key_up("enter")
+    expect tallies(tab)[..2] == ["{before + 1}", "12"] and answering_floor(tab) == 1
+    expect tab.attribute("Mute", "aria-pressed") == "false" and not tab.is_visible("Back to work")
+  }
+}
+
+test "a digit waits only if it begins a floor's number, and two that make none are forgotten" {
+  set_time_limit(120s)
+  (floors, idle_keys, sending_key) = each((9, "", 1), (12, "1 5", 2), (20, "2 escape", 3))
+  tab = open_tower(floors)
+  serve_until_form_for(tab, sending_key)
+  before = times_sent(tab)
+  press_keys(tab, idle_keys)
+  expect times_sent(tab) == before
+  tab.press("{sending_key}")
+  expect times_sent(tab) == before + 1 and answering_floor(tab) == sending_key
+}
+
+test "a digit is forgotten for another visitor, Backspace, Escape or a tea break" {
+  set_time_limit(120s)
+  tab = open_tower(12)
+  (keys, place) =
+    each(("right", 2), ("right left", 1), ("backspace", 1), ("escape", 1), ("p escape", 1))
+  id = tab.attribute(css(".visitor[aria-label^='Visitor {place},']"), "id") else panic("no id")
+  press_keys(tab, "1 {keys}")
+  expect right_floor(tab) > 2
+
+  // They're refused by floor 2, and go to the back of the line.
+  tab.press("2")
+  expect times_sent(tab) == 10 and answering_floor(tab) == 2
+  expect tab.name_of(css("#{id}")).starts_with("Visitor 3,")
+}
+
+test "a digit outlasts a newcomer, its own key's repeats, and a press on the same visitor" {
+  set_time_limit(120s)
+  tab = open_tower(12)
+  serve_until_form_for(tab, 10)
+  before = directed(tab)
+  waiting = tab.count(css(".visitor"))
+  tab.key_down("1")
+  expect becomes_true(10s, () => tab.count(css(".visitor")) > waiting)
+  tab.key_repeat("1")
+  tab.key_up("1")
+  tab.click(css(".paper"))
+  press_keys(tab, "ctrl+2 up 0")
+  expect tallies(tab)[..2] == ["{before + 1}", "12"] and answering_floor(tab) == 10
+}
+
+test "a digit isn't kept for the next visitor, when its own is sent in another way" {
+  set_time_limit(120s)
+  tab = open_tower(12)
+  for way in 0..3 {
+    floor = css("#floor-{right_floor(tab)}")
+    expect tab.count(css(".visitor")) > 0
+    tab.press("1")
+    match way {
+      0 => tab.click(floor)
+      1 => tab.press_in(floor, "space")
+      else => tab.drag(css(".paper"), floor)
+    }
+
+    expect becomes_true(10s, () => tab.is_visible(css(".paper")))
+    tab.press("0")
+    expect tallies(tab)[..2] == ["{way + 1}", "12"]
+  }
+}
+
+test "no digit waits at an empty desk" {
+  set_time_limit(120s)
+  tab = open_tower(12)
+  for _ in 0..3 { send_right(tab) }
+  expect tab.is_visible("Nobody is waiting. Enjoy it.")
+  tab.press("1")
+  expect becomes_true(10s, () => tab.is_visible(css(".paper")))
+  tab.press("0")
+  expect tallies(tab)[..2] == ["3", "12"]
+}
+
+test "after a mistake, a number is timed by the key that would send it, and dropped whole" {
+  set_time_limit(120s)
+  tab = open_tower(12)
+  (last_key, floor) = each(("0", 10), ("enter", 1))
+  tab.press(if right_floor(tab) == 2 { "3" } else { "2" })
+  wait(100ms)
+  press_keys(tab, "1 {last_key}")
+  wait(300ms)
+  tab.press("0")
+  expect times_sent(tab) == 10
+
+  tab.press(if right_floor(tab) == 2 { "3" } else { "2" })
+  wait(100ms)
+  belongs_on = right_floor(tab)
+  tab.press("1")
+  wait(300ms)
+  tab.press(last_key)
+  expect times_sent(tab) == 12
+  expect answering_floor(tab) == (if floor > belongs_on { floor + 1 } else { floor })
+}
