@@ -12,10 +12,25 @@ one has been tried only in Chromium.
 ## How to play
 
 Each visitor holds a form with a color, a stamp and a subject. Read down the directory, and drag them
-to the first floor whose sign fits. You can also press a floor, type its number up to 9, or use the
-arrow keys and Enter. P pauses. Quick presses all count, except a second click on the same floor, or
-a press just after a mistake, within 0.3 seconds. A press with Ctrl held doesn't pick up a visitor or
-their form.
+to the first floor whose sign fits. You can also press a floor, type its number, or use the arrow
+keys and Enter. P pauses. A press with Ctrl held doesn't pick up a visitor or their form.
+
+Every floor can be typed:
+
+- A digit waits if it begins the number of a two-digit floor that the tower has now. Any other digit
+  acts at once. A held key counts once, and with nobody at the desk, no digit waits.
+- The waiting digit shows in place of the title. There's no time limit, and the clock runs on.
+- A second digit sends the visitor to the floor that the two make. If there's no such floor, nobody
+  is sent and both are forgotten.
+- Enter sends the visitor to the waiting digit's own floor, wherever the focus is, and does nothing
+  else.
+- Backspace or Escape forgets the digit. So does sending anyone in another way, picking another
+  visitor, a tea break, or the day's end. A newcomer doesn't.
+
+Quick presses all count, except a second click on the same floor within 0.3 seconds. And for 0.3
+seconds after a mistake, however it was made, nobody is sent by a key, a click or a drop. A click or
+a drop is timed as it's let go. A typed number is timed by the key that would send the visitor, and
+if that's too soon, the whole number is forgotten.
 
 Send someone wrong and they rejoin the line, while a new office is wedged in just above the one that
 they needed. The floors above it are renumbered. A streak draws a crowd, and building work shuts the

@@ -24,7 +24,12 @@ header {
   color: var(--paper);
 }
 
-h1 { margin: 0 auto 0 0; font-size: 1.45rem; letter-spacing: 0.02em }
+.title { position: relative; display: flex; flex: auto; align-items: center; align-self: stretch }
+h1 { margin: 0; font-size: 1.45rem; letter-spacing: 0.02em }
+
+/* A waiting digit lies over the title, so that it hides and moves nothing that the player needs. */
+.typed { position: absolute; inset: 0; display: flex; align-items: center; gap: 8px; margin: 0; padding: 0 8px; background: var(--brass); color: var(--ink); font-weight: 700; line-height: 1 }
+.typed b { padding: 0.1em 0.25em; background: var(--ink); color: var(--paper); font: 700 1.4em / 1 var(--font-typed) }
 
 .tallies { display: flex; gap: 22px; margin: 0 }
 .tallies div { display: flex; align-items: baseline; gap: 7px }
@@ -64,6 +69,7 @@ header button:hover { background: #fff2 }
   main { grid-template: "header header" auto "desk tower" minmax(0, 1fr) "lobby lobby" 108px / 42% 58%; min-height: 290px }
   header { gap: 8px; padding: 2px 2px 2px 10px }
   h1 { font-size: 0.9rem; line-height: 1.1 }
+  .typed { gap: 3px; margin: 0 -4px 0 -8px; padding: 0 3px; font-size: 0.7rem; font-weight: 400 }
   .tallies { gap: 8px }
   .tallies div { flex-direction: column; align-items: center; gap: 0 }
   .tallies dt { font-size: 0.6rem; letter-spacing: 0 }

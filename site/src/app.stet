@@ -70,7 +70,14 @@ view Workplace() {
 
 view Header() {
   <header>
-    <h1>"The Ministry of Directions"</h1>
+    <div class="title">
+      <h1>"The Ministry of Directions"</h1>
+      <div aria-live="polite">
+        if day.waiting_digit is some(digit) {
+          <p class="typed"><b>"{digit}"</b><span>"Type another digit, or press Enter"</span></p>
+        }
+      </div>
+    </div>
     <dl class="tallies">
       <div><dt>"Directed"</dt><dd>"{day.game.directed}"</dd></div>
       <div><dt>"Floors"</dt><dd>"{day.game.directory.floors()}"</dd></div>

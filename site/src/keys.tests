@@ -72,11 +72,12 @@ test "typing 1 and then 0 sends the visitor to floor 10" {
   before = directed(tab)
   tab.press("1")
   expect tallies(tab)[..2] == ["{before}", "12"]
+  expect tab.texts(css(".typed > *")) == ["1", "Type another digit, or press Enter"]
 
   wait(2s)
   tab.press("0")
   expect tallies(tab)[..2] == ["{before + 1}", "12"]
-  expect tab.texts(css("#floor-10 .answer")) == ["Received"]
+  expect tab.texts(css("#floor-10 .answer")) == ["Received"] and tab.count(css(".typed")) == 0
 }
 
 // Every order here is a mistake, so the tower has each height in turn.

@@ -6,7 +6,7 @@ import ./directory { Directory }
 import ./forms { all_forms }
 import ./game { Game }
 import ./planning { propose_sign }
-import ./player { give_up, send_right, send_wrong }
+import ./player { give_up, open_tower, send_right, send_wrong }
 import ./signs { all_signs }
 
 const longest_sign = "Yellow forms stamped Approved about umbrellas or the moon"
@@ -170,4 +170,19 @@ test "any window has room for the whole portrait, with the headline" with test_t
   send_right(tab)
   give_up()
   expect windows_that_fail(tab, () => are_in_view(tab, "#portrait, .review h2", ".gallery")) == []
+}
+
+test "in any window, a waiting digit can be read, and covers and moves nothing" with test_tabs {
+  set_time_limit(120s)
+  tab = open_tower(12)
+  wait(1s)
+  expect windows_that_fail(tab, () => {
+    floors = tab.bounding_boxes(css(".floor"))
+    tab.press("1")
+    is_fine = tab.bounding_boxes(css(".floor")) == floors
+      and are_in_view(tab, ".typed, .tallies, .controls", "header")
+      and are_in_view(tab, ".typed > *", ".typed")
+    tab.press("escape")
+    is_fine
+  }) == []
 }

@@ -21,8 +21,15 @@ pub view TeaBreak() {
     <details>
       <summary>"Keys"</summary>
       <p>
-        "1 to 9 send the visitor to that floor. Enter sends them to the floor that you've aimed at."
+        "Type a floor's number to send the visitor there. A digit waits if it begins the number of "
+        "a two-digit floor that the tower has. Then type the second digit, or press Enter for the "
+        "waiting digit's own floor. If the two make no floor, nobody is sent."
       </p>
+      <p>
+        "Backspace or Escape forgets a waiting digit. So does a tea break, picking another "
+        "visitor, or sending anyone in another way."
+      </p>
+      <p>"When no digit waits, Enter sends the visitor to the floor that you've aimed at."</p>
       <shortcuts.Sheet commands={keys.commands}/>
     </details>
     <footer class="row">

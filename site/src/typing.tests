@@ -1,7 +1,6 @@
 import test_tabs { BrowserTab, becomes_true, css, wait }
 import ./player {
-  answering_floor, directed, give_up, open_tower, right_floor, send_right, send_wrong,
-  serve_until_form_for, tallies,
+  answering_floor, directed, open_tower, right_floor, send_right, serve_until_form_for, tallies,
 }
 
 with test_tabs
@@ -126,4 +125,15 @@ test "after a mistake, a number is timed by the key that would send it, and drop
   tab.press(last_key)
   expect times_sent(tab) == 12
   expect answering_floor(tab) == (if floor > belongs_on { floor + 1 } else { floor })
+}
+
+test "a digit waits while the clock runs on, until the day ends" {
+  set_time_limit(120s)
+  tab = open_tower(12)
+  tab.press("1")
+  expect becomes_true(2m, () => tallies(tab)[2] == "10/10")
+  expect tab.texts(css(".typed b")) == ["1"]
+  expect becomes_true(10s, () => tab.is_visible("The lobby has overflowed"))
+  press_keys(tab, "0 1")
+  expect tab.count(css(".typed")) == 0 and tallies(tab) == ["0", "12", "11/10"]
 }
