@@ -1,3 +1,4 @@
+import random
 import test_tabs { BrowserTab, becomes_true, css, wait }
 import ./player {
   answering_floor, directed, open_tower, right_floor, send_right, serve_until_form_for, tallies,
@@ -136,4 +137,93 @@ test "a digit waits while the clock runs on, until the day ends" {
   expect becomes_true(10s, () => tab.is_visible("The lobby has overflowed"))
   press_keys(tab, "0 1")
   expect tab.count(css(".typed")) == 0 and tallies(tab) == ["0", "12", "11/10"]
+}
+
+type Step = digit(Int) | enter | forget | pick_next | aim | tea_break | press_floor | wait(Duration)
+
+fn draw_step(edit dice: random.Rng) -> Step {
+  match dice.below(16) {
+    0..=3 => :digit(1 + dice.below(2))
+    4..=6 => :digit(dice.below(10))
+    7 | 8 => :enter
+    9 => :forget
+    10 => :pick_next
+    11 => :aim
+    12 => if dice.below(2) == 0 { :tea_break } else { :press_floor }
+    13 => :wait(70ms)
+    else => :wait(400ms)
+  }
+}
+
+// The typing rules as README.md gives them, worked out on the floors' numbers as text.
+type Typist { waiting: Text = "", since_mistake: Duration = 1m }
+
+// Returns the floor that the visitor at the desk should be sent to, if any.
+fn Typist.follow(edit self, step: Step, floors: [Text], aimed: Text, in_line: Int) -> Text? {
+  var order = ""
+  match step {
+    :digit(digit) => {
+      typed = "{@waiting}{digit}"
+      goes_on = floors.any(floor => floor != typed and floor.starts_with(typed))
+      @waiting = if goes_on and in_line > 0 { typed } else { "" }
+      if not goes_on { order = typed }
+    }
+    :enter => order = if @waiting == "" { aimed } else { replace(edit @waiting, "") }
+    :press_floor => order = aimed
+    :forget | :tea_break => @waiting = ""
+    :pick_next => if in_line > 1 { @waiting = "" }
+    :aim => {}
+    :wait(time) => @since_mistake += time
+  }
+
+  if in_line == 0 or not floors.has(order) or @since_mistake < 300ms { return none }
+  @waiting = ""
+  order
+}
+
+fn take_step(tab: BrowserTab, step: Step) {
+  match step {
+    :digit(digit) => tab.press("{digit}")
+    :enter => tab.press("enter")
+    :forget => tab.press("backspace")
+    :pick_next => tab.press("right")
+    :aim => tab.press("up")
+    :tea_break => press_keys(tab, "p escape")
+    :press_floor => tab.press("space")
+    :wait(time) => wait(time)
+  }
+}
+
+test "in any mix of keys, the page sends the visitor and shows the digit that a model does" {
+  set_time_limit(240s)
+  tab = open_tower(8)
+  var dice = random.new(each(1, 2)), typist = Typist {}
+  for _ in 0..200 {
+    step = draw_step(edit dice)
+    floors = tab.texts(css(".floor-number"))
+    aimed = tab.texts(css(".floor:focus .floor-number")).join("")
+    in_line = tab.count(css(".visitor"))
+    order = typist.follow(step, floors, aimed, in_line)
+    before = times_sent(tab)
+    if order?.to_int() is some(floor) {
+      belongs_on = right_floor(tab)
+      id = tab.attribute(css(".visitor[aria-pressed='true']"), "id") else panic("no id")
+      take_step(tab, step)
+      expect answering_floor(tab) == (if floor > belongs_on { floor + 1 } else { floor })
+      if floor == belongs_on {
+        expect tab.count(css("#{id}")) == 0
+      } else {
+        expect tab.name_of(css("#{id}")).starts_with("Visitor {in_line},")
+        typist.since_mistake = 0s
+      }
+    } else {
+      take_step(tab, step)
+    }
+
+    expect times_sent(tab) == before + (if order is none { 0 } else { 1 })
+    expect tab.texts(css(".typed b")).join("") == typist.waiting
+  }
+
+  // The day got as far as a second digit that waits.
+  expect tab.count(css(".floor")) > 20
 }
