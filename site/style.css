@@ -14,6 +14,9 @@
   --font-typed: "Courier New", "Liberation Mono", monospace;
 }
 
+dialog.confirm { border-top: 6px solid var(--red-tape); background: var(--paper) }
+dialog.confirm h2 { font: 700 1.5rem var(--font-heading) }
+
 @media (prefers-reduced-motion: reduce) {
   *, ::before, ::after { animation-duration: 0s !important; transition-duration: 0s !important }
 }

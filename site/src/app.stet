@@ -1,4 +1,5 @@
 import icons { Icon }
+import widgets/dialog
 import ./art/skyline { Skyline }
 import ./carrying { Carried }
 import ./closing { Closing }
@@ -29,6 +30,12 @@ claim never uses Directory.new except [Game.new]
 // A tower is thrown away only from the two screens that offer a new day.
 claim never uses day.start_over except [TeaBreak, Closing]
 
+// The tea break does that only after a yes, or when nobody has been sent.
+claim never uses day.start_over except [tea_break.demolish, Closing]
+claim before tea_break.demolish() {
+  dialog.confirm returned true or tea_break.has_anything_to_lose returned false
+}
+
 var shows_portrait = false
 
 // The full lobby stays in view for a moment, so that the player sees what happened.
@@ -56,6 +63,7 @@ view Page() {
       <Workplace/>
     }
     if day.is_paused { <TeaBreak/> }
+    <dialog.ConfirmDialog/>
   </main>
 }
 

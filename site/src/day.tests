@@ -52,6 +52,7 @@ test "starting over leaves nothing of the old day" {
   send_wrong(tab)
   tab.click("Tea break")
   tab.click("Start over")
+  tab.click("Demolish it")
   wait(1m)
   expect tallies(tab) == ["0", "3", "3/10"]
   expect tab.is_visible("To the new clerk") and tab.texts(css(".door")) == ["Max. 10"]

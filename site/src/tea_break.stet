@@ -5,6 +5,29 @@ import ./day
 import ./game { lobby_capacity }
 import ./keys
 
+// These two are functions so that the claims in app.stet can name them.
+fn has_anything_to_lose() -> Bool { day.has_begun }
+
+fn demolish() { day.start_over() }
+
+action ask_to_start_over() {
+  skip if running
+
+  if has_anything_to_lose() {
+    directed = day.game.directed.with_noun("visitor", "visitors")
+    is_sure = await dialog.confirm(
+      "Start over?",
+      detail: "You would lose {day.game.directory.floors()} floors and {directed} directed.",
+      accept: "Demolish it",
+      decline: "Keep my tower",
+      is_destructive: true,
+    )
+    if not is_sure { return }
+  }
+
+  demolish()
+}
+
 pub view TeaBreak() {
   <dialog.Dialog class="tea-break" aria-label="Tea break" on.close={day.resume()}>
     <h2>"Tea break"</h2>
@@ -18,23 +41,27 @@ pub view TeaBreak() {
       </li>
       <li>"The day ends when more than {lobby_capacity} people are waiting."</li>
     </ul>
-    <details>
-      <summary>"Keys"</summary>
-      <p>
-        "Type a floor's number to send the visitor there. A digit waits if it begins the number of "
-        "a two-digit floor that the tower has. Then type the second digit, or press Enter for the "
-        "waiting digit's own floor. If the two make no floor, nobody is sent."
-      </p>
-      <p>
-        "Backspace or Escape forgets a waiting digit. So does a tea break, picking another "
-        "visitor, or sending anyone in another way."
-      </p>
-      <p>"When no digit waits, Enter sends the visitor to the floor that you've aimed at."</p>
-      <shortcuts.Sheet commands={keys.commands}/>
-    </details>
+    <KeysHelp/>
     <footer class="row">
-      <button on.click={day.start_over()}>"Start over"</button>
+      <button on.click={ask_to_start_over()}>"Start over"</button>
       <button class="primary" autofocus on.click={day.resume()}>"Back to work"</button>
     </footer>
   </dialog.Dialog>
+}
+
+view KeysHelp() {
+  <details>
+    <summary>"Keys"</summary>
+    <p>
+      "Type a floor's number to send the visitor there. A digit waits if it begins the number of "
+      "a two-digit floor that the tower has. Then type the second digit, or press Enter for the "
+      "waiting digit's own floor. If the two make no floor, nobody is sent."
+    </p>
+    <p>
+      "Backspace or Escape forgets a waiting digit. So does a tea break, picking another "
+      "visitor, or sending anyone in another way."
+    </p>
+    <p>"When no digit waits, Enter sends the visitor to the floor that you've aimed at."</p>
+    <shortcuts.Sheet commands={keys.commands}/>
+  </details>
 }
