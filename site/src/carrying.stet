@@ -27,7 +27,8 @@ pub live target: Int? = if @lifted is none { none } else { @floor_below }
 fn point_of(event: PointerEvent) -> Point { Point { x: event.client_x, y: event.client_y } }
 
 pub fn grab(visitor_id: Int, event: PointerEvent) {
-  if event.button != 0 or @held is not none { return }
+  // On a Mac a press with Ctrl opens a menu, which may swallow the button's release.
+  if event.button != 0 or event.ctrl or @held is not none { return }
 
   day.choose(visitor_id)
   @grip = Grip { visitor_id, pointer_id: event.id, start: point_of(event), now: point_of(event) }

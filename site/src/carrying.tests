@@ -201,3 +201,20 @@ test "a press just after a dragged mistake is dropped, and a later one counts" {
   tab.press("4")
   expect tallies(tab) == ["1", "4", "2/10"]
 }
+
+test "a press with Ctrl held picks up nobody, though the same drag without it does" {
+  set_time_limit(120s)
+  tab = open_tab("/")
+  handle = each("#visitor-0", "#visitor-1", ".paper")
+  tab.key_down("ctrl")
+  pick_up(tab, handle)
+  tab.point_at(css("#floor-1"), 30, 30)
+  expect not tab.is_visible(css(".carried"))
+  tab.pointer_up()
+  tab.key_up("ctrl")
+  expect tallies(tab) == ["0", "3", "3/10"]
+  expect tab.texts(css(".paper dd")) == ["blue", "Approved", "hats"]
+
+  tab.drag(css(handle), css("#floor-1"))
+  expect tallies(tab) == ["0", "4", "3/10"]
+}
