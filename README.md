@@ -11,9 +11,9 @@ one has been tried only in Chromium.
 
 ## How to play
 
-Each visitor holds a form with a color, a stamp and a subject. Read down the directory, and drag them
-to the first floor whose sign fits. You can also press a floor, type its number, or use the arrow
-keys and Enter. P pauses. A press with Ctrl held doesn't pick up a visitor or their form.
+Each visitor holds a form with a color, a stamp and a subject. Read down the directory, and drag
+them to the first floor whose sign fits. You can also press a floor, type its number, or use the
+arrow keys and Enter. P pauses. A press with Ctrl held doesn't pick up a visitor or their form.
 
 Every floor can be typed:
 
@@ -28,9 +28,9 @@ Every floor can be typed:
   visitor, a tea break, or the day's end. A newcomer doesn't.
 
 Quick presses all count, except a second click on the same floor within 0.3 seconds. And for 0.3
-seconds after a mistake, however it was made, nobody is sent by a key, a click or a drop. A click or
-a drop is timed as it's let go. A typed number is timed by the key that would send the visitor, and
-if that's too soon, the whole number is forgotten.
+seconds after a mistake, however it was made, nobody is sent by a key, a click or a drop. A click, a
+drop or the space bar is timed as it's let go. A typed number is timed by the key that would send
+the visitor, and if that's too soon, the whole number is forgotten.
 
 Send someone wrong and they rejoin the line, while a new office is wedged in just above the one that
 they needed. The floors above it are renumbered. A streak draws a crowd, and building work shuts the
@@ -53,7 +53,7 @@ and the game ends at 96 floors, with a complete ministry in place of an overflow
 
 ## The rules, and how they're kept
 
-These are proved, in signs.stet, directory.stet and game.stet:
+These are proved, in signs.stet, directory.stet, game.stet and typing.stet:
 
 - The directory begins with geese on three, other blue forms on two, and the rest on one.
 - Every possible form belongs to exactly one floor, the highest whose sign fits it. A sign fits when
@@ -71,13 +71,20 @@ These are proved, in signs.stet, directory.stet and game.stet:
   on, the new office and its floor, and how many visitors' forms now go by mail.
 - The lobby has overflowed exactly when it holds more than its capacity. The other ending comes
   exactly when every form has its own office.
+- A first digit waits exactly when it begins a two-digit floor of the tower. Digits are never read
+  as a floor that they don't spell, or that isn't there. Each floor's digits are read as that floor,
+  unless it has only one and that waits. Enter, and what the page does with a digit, are only
+  tested.
 
-The compiler checks these of every handler and task on the page, by claims in app.stet and day.stet:
+These are checked or proved of every handler and task on the page, by claims in app.stet and
+day.stet:
 
 - An office is built only by sending a visitor. That's done only by the code for a drop, for the
   tower's floors, or for the keys.
-- A fresh game or directory is made only by the code for loading the page, or for starting a new day.
-  Only the tea break and the closing screen can start one.
+- A fresh game or directory is made only by the code for loading the page, or for starting a new
+  day. Only the tea break and the closing screen can start one.
+- The tea break starts one only after a yes, or after finding that the day hasn't begun. That a day
+  begins with the first visitor sent, and that only "Demolish it" says yes, are only tested.
 - The clock never sends anyone, or starts a new day.
 
 Those claims are about calls. They wouldn't notice day.stet putting back a copy of an earlier game,
@@ -88,14 +95,24 @@ is checked on every call.
 
 These are only tested:
 
-- The directory says enough to find the floor. The words and symbols of all 18,963 possible signs are
-  checked against the forms that they fit, and whole days are played from the page's words.
+- The directory says enough to find the floor. The words and symbols of all 18,963 possible signs
+  are checked against the forms that they fit, and whole days are played from the page's words.
 - A sign isn't cut off. The longest that the planners have been seen to write is measured in 60
   windows, from 320 pixels wide, down to the shortest row.
 - There's room for the opening directory, the form, the lobby and the portrait, in 132 windows from
   320 by 200 up. In the smallest of them the page scrolls.
 - A step of the game doesn't panic. The proofs are about calls that return.
 - The capacity of ten, the pace, and the choice of new signs and names.
+- A typed number sends one visitor at most: the one who was at the desk when it was begun, to the
+  floor that was typed. A floor is typed at each height of the tower, and mixes of keys are compared
+  with a model. After each event of every page test, a tested claim checks that a digit waits only
+  during play, and only for the visitor at the desk.
+- A waiting digit covers no sign or form, and moves no floor, in the same 132 windows. It scrolls
+  with the header in the smallest of them.
+- Nobody is sent within 0.3 seconds of a mistake. Six ways of sending are tried after each of the
+  six.
+- A double click on "Start over" only asks, and declining leaves the day as it was.
+- A press with Ctrl held picks up nobody. That hasn't been tried on a Mac.
 - The page sends the visitor that you meant to the floor that you meant, even if the line moves, a
   drag is interrupted, a key is held or you're quick. Its figures, memoranda and portrait match the
   game.
@@ -108,7 +125,7 @@ All of it is in site/src.
 
 | Part | Files |
 |-|-|
-| Rules, with no vars or views | forms, signs, directory, planning, game, pace |
+| Rules, with no vars or views | forms, signs, directory, planning, game, pace, typing |
 | State and input | day, dice, carrying, keys, personnel |
 | Screens, words and noises | app, tower, lobby, desk, memo, tea_break, closing, remarks, sounds |
 | Drawings | art/ |
@@ -116,4 +133,5 @@ All of it is in site/src.
 It uses Stet's look, icons, dialog, shortcuts and zoomable. It leaves out extra/sortable, since a
 visitor is dropped on a target and not put in order in a list; extra/data_table, since the
 directory's rows are the tower's floors and their order is the rule; and toasts, since a memorandum
-has to stay until the next one, and a toast would cover the lobby.
+or a waiting digit has to stay, and a toast would cover the lobby. Typed floors aren't shortcuts,
+since a digit has to be shown while it waits, with no time limit.
