@@ -29,9 +29,9 @@ claim never uses Directory.new except [Game.new]
 
 // A tower is thrown away only from the two screens that offer a new day.
 claim never uses day.start_over except [TeaBreak, Closing]
+claim never uses day.start_over except [tea_break.demolish, Closing]
 
 // The tea break does that only after a yes, or when nobody has been sent.
-claim never uses day.start_over except [tea_break.demolish, Closing]
 claim before tea_break.demolish() {
   dialog.confirm returned true or tea_break.has_anything_to_lose returned false
 }

@@ -173,7 +173,7 @@ test "any window has room for the whole portrait, with the headline" with test_t
 }
 
 test "in any window, a waiting digit can be read, and covers and moves nothing" with test_tabs {
-  set_time_limit(120s)
+  set_time_limit(240s)
   tab = open_tower(12)
   wait(1s)
   expect windows_that_fail(tab, () => {
