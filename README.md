@@ -38,8 +38,8 @@ door for six seconds, so a mistake buys time at the price of a harder directory.
 
 The clock starts when you send the first visitor. The day ends when an eleventh is waiting, and you
 get a portrait of your tower to save. If you play without the clock, one visitor comes in for each
-that you send. Your best timed score and the mute button outlast a reload, but a day in progress
-doesn't.
+that you send. Your best timed score and the mute button outlast a reload, but a single day in
+progress doesn't.
 
 "Start over", in the tea break, asks first once anyone has been sent that day, and says how many
 floors and directed visitors would be lost. "Keep my tower" or Escape goes back to the break.
@@ -49,7 +49,50 @@ saved. The portrait has a caption for every floor, however small that makes them
 There are 96 possible forms, so an office can be left with just one, and it then has no proper share
 to give away. So that every mistake can still build an office, such a form goes by mail: nobody
 brings it, and anyone who is waiting with it is given another. After 93 mistakes no forms are left,
-and the game ends at 96 floors, with a complete ministry in place of an overflowing lobby.
+and the game ends at 96 floors, with a complete ministry in place of an overflowing lobby. An office
+with one case is marked "by mail only" at every size of window.
+
+## Working a week
+
+The opening memorandum offers "Work a week", with or without the clock, until the first visitor is
+sent. The page opens on a single day, but starting over keeps both choices as they were.
+
+**The days.** Monday to Friday bring 15, 20, 25, 30 and 35 visitors, and no more. A day is finished
+exactly when all of them have been sent right. Each morning three are waiting, the streak and the
+pace begin afresh, and the clock waits for the first to be sent. Without the clock, one comes for
+each that's sent, until all have come. The header has the day and how many are still to go, and
+"Directed" counts the whole week. A morning's memorandum replaces the last day's, whose floors may
+have moved, but the numbering goes on.
+
+**The night porter.** After each day but Friday he misdirects three late callers, whose forms are
+drawn like visitors'. Each builds an office by the usual rules, in the directory that the one before
+left. They never join the lobby, and count neither as directed nor as your mistakes. His report
+gives each form, its office's name and sign, and the floor where that office stands once all three
+are built. It takes the place of the desk and the lobby, so the directory can be read beside it. It
+stays until you press "Open on Tuesday", and so on, which does nothing in its first second.
+Meanwhile nobody arrives or can be sent, and the game's keys do nothing. The three offices are marked
+"New" from then until the next night.
+
+**The end.** The week ends with an overflow, with Friday's last visitor, or at 96 floors. If that's
+at night, the porter stops and leaves no report. The portrait names the last day worked and marks
+his offices, and the review counts them apart from yours. The best week is the timed one with the
+most directed, and then the fewest mistakes of your own. It's noted when a week ends, and shown in
+a week's review. A week never changes your best day. "Start over" throws away the whole week, so it
+asks first once anyone has been sent that week.
+
+**Keeping it.** From its first send, a week is saved at every send, arrival, night and morning.
+Reopening the page brings it back as last saved, in a tea break, or at the same report or portrait.
+A drag, a waiting digit and which visitor was picked are forgotten. Starting over, or starting anew
+from the portrait, discards it. Tabs don't follow each other: the later save wins, whole, and a
+single day in another tab leaves it alone.
+
+If a saved week is damaged, or breaks a rule of the ministry, the page says so, discards it and
+begins afresh, keeping the best scores and the mute button. If saving fails, the page says so until
+a save works, and play goes on.
+
+**An open question.** A reload must never undo a mistake or repeat a night, and yet it brings a week
+back as last saved. Those clash while saving fails. The last good save is kept, since the other
+choice is to lose the whole week, and the notice warns that a reload would lose the latest work.
 
 ## The rules, and how they're kept
 
