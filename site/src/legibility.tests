@@ -186,3 +186,19 @@ test "in any window, a waiting digit can be read, and covers and moves nothing" 
     is_fine
   }) == []
 }
+
+test "in any window, an office with one case says once that it works by mail" with test_tabs {
+  set_time_limit(240s)
+  tab = open_tab("/")
+  for _ in 0..3 {
+    tab.click(css("#visitor-1"))
+    send_wrong(tab)
+  }
+
+  wait(3s)
+  expect windows_that_fail(tab, () => {
+    plates = tab.texts(css(".plate")).map(words => words.lower_ascii())
+    plates.map(words => words.split_text("by mail only").size - 1) == [1, 1, 0, 0, 0, 0]
+      and not tab.overflows_horizontally(css(".plate, .lettering"))
+  }) == []
+}

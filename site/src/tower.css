@@ -82,9 +82,13 @@ hgroup p { margin: 0; color: var(--ink); font-size: 0.85rem; font-weight: 700 }
 .symbols :global(svg) { flex: 0 1 auto; min-width: 0 }
 .stamps { color: #ff9d8a }
 
-.lettering { display: flex; flex: 1; flex-direction: column; min-width: 0; line-height: 1.08 }
+.lettering { display: flex; flex: 1; flex-wrap: wrap; align-items: center; gap: 0 0.3em; min-width: 0; line-height: 1.08 }
 .sign { font-size: clamp(12px, var(--row) * 0.3, 19px); font-weight: 700 }
-.name { color: #c3d3c5; font: italic clamp(11px, var(--row) * 0.26, 16px) / 1.15 var(--font-heading) }
+.name { flex-basis: 100%; color: #c3d3c5; font: italic clamp(11px, var(--row) * 0.26, 16px) / 1.15 var(--font-heading) }
+
+/* A mark follows its sign, on a line of its own if need be. The name says "by mail" if it shows. */
+.mark { margin-block: 1px; padding: 1px 3px; border-radius: 3px; color: var(--ink); font-size: clamp(10px, var(--row) * 0.2, 14px); font-weight: 700; white-space: nowrap }
+.by-mail { display: none; background: #c3d3c5 }
 
 /* A drawing fills its row, but has no say in the row's height. */
 .drawing { justify-self: center; width: min(100%, var(--row) * 6); height: 0; min-height: 100%; overflow: visible; pointer-events: none }
@@ -139,6 +143,7 @@ hgroup p { margin: 0; color: var(--ink); font-size: 0.85rem; font-weight: 700 }
   .symbols { gap: 1px; font-size: 17px }
   .sign { font-size: clamp(11px, var(--row) * 0.27, 15px) }
   .name { display: none }
+  .by-mail { display: block }
   .trip { justify-content: end }
   .answer { font-size: 0.75rem; white-space: nowrap }
 }

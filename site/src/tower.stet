@@ -57,6 +57,7 @@ view Floor(office: Office, floor: Int) {
       <Symbols sign={office.sign}/>
       <span class="lettering">
         <span class="sign">{office.sign.words()}</span>
+        if @is_by_mail { <span class="mark by-mail">"By mail only"</span> }
         <span class="name">
           {planning.name_of(office)}
           if @is_by_mail { " (by mail only)" }
