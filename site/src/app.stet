@@ -17,8 +17,9 @@ import ./tower { Tower }
 
 with Dice = FairDice {}
 
-// An office is built only by sending a visitor, which takes a drop or an order from the desk.
-claim never uses Directory.open_office except [Game.send]
+// An office is built only by the porter or by sending a visitor, which takes a drop or an order
+// from the desk.
+claim never uses Directory.open_office except [Game.send, Game.work_night]
 claim never uses Game.send except [day.send]
 claim never uses day.send except [carrying.drop, day.send_from_desk]
 claim never uses day.send_from_desk except [Tower, keys.press]

@@ -10,6 +10,7 @@ import ./personnel
 pub table headline(ending: Ending) -> Str {
   :overflowed => "The lobby has overflowed"
   :complete   => "Every form has its own office"
+  :weekend    => "You made it to the weekend!"
 }
 
 table rank(directed: Int) -> Str {

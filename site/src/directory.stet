@@ -76,6 +76,12 @@ pub fn Directory.can_divide(self, form: Form) -> Bool {
   @neighbor_of(form) is not none
 }
 
+pub fn Directory.is_complete(self) -> Bool {
+  claim result == every form: Form { not @can_divide(form) }
+
+  all_forms().all(form => not @can_divide(form))
+}
+
 // Whether an office with this sign would take the form and leave something of its old office's.
 pub fn Directory.permits(self, sign: Sign, form: Form) -> Bool {
   floor = @floor_of(form)

@@ -1,16 +1,18 @@
-// One day at the desk: who is waiting, and what comes of sending them somewhere.
+// A day or a week at the desk: who is waiting, and what comes of sending them somewhere.
 import random
+import ./calendar { Weekday }
 import ./directory { Directory, Office }
 import ./forms { Form, all_forms }
 import ./planning
 
 pub const lobby_capacity = 10
+pub const callers_a_night = 3
 
 // `looks` is a seed for how the visitor is drawn and what they say.
 pub data Visitor { key id: Int, form: Form, looks: Int, times_misdirected: Int = 0 }
 
 // The ministry is complete once every form has an office to itself.
-pub type Ending = overflowed | complete
+pub type Ending = overflowed | complete | weekend
 
 // `belonged_on` is a floor of the old directory, and `opened_on` of the new one. `reissued` counts
 // the visitors whose forms now go by mail, who were given fresh ones if any were left.
@@ -18,6 +20,11 @@ pub data Mistake { form: Form, belonged_on: Int, opened: Office, opened_on: Int,
 
 pub type Verdict = right | wrong(Mistake)
 
+// Someone whom the night porter misdirected, and the office that was built for their form.
+pub data LateCaller { form: Form, key office_id: Size }
+
+// `weekday` is none in a single day. `mistakes` are the player's own, and like `arrived` and
+// `directed` they count the whole week.
 pub type Game {
   pub readonly directory: Directory,
   pub readonly lobby: List<Visitor> = [],
@@ -26,25 +33,51 @@ pub type Game {
   pub readonly mistakes: Int = 0,
   pub readonly streak: Int = 0,
   pub readonly ending: Ending? = none,
+  pub readonly weekday: Weekday? = none,
+  pub readonly late_callers: List<LateCaller> = [],
 }
-  // Every mistake has built an office, and nothing else has.
-  claim @directory.floors() == 3 + @mistakes
+  // Every mistake, the player's or the porter's, has built an office, and nothing else has.
+  claim @mistakes >= 0 and @directory.floors() == 3 + @mistakes + @late_callers.size
   // Whoever is sent wrong next, there's a proper share for the new office to take.
   claim @ending == :complete or every visitor in @lobby { @directory.can_divide(visitor.form) }
   // The only way out of the lobby is to be sent to the right floor.
   claim @arrived == @directed + @lobby.size
   claim (@ending == :overflowed) == (@lobby.size > lobby_capacity)
+  claim @lobby.size <= lobby_capacity + 1
   claim (@ending == :complete) == every form: Form { not @directory.can_divide(form) }
   // No two visitors share an id, and the next one's is free.
   claim every behind in 0..@lobby.size {
     every ahead in 0..behind { @lobby[ahead].id != @lobby[behind].id }
   }
   claim every visitor in @lobby { visitor.id < @arrived }
-  // Only sending a visitor changes the directory, or disturbs anyone who is waiting.
-  claim every method except [send] {
+  // All of the earlier days' visitors have been directed, and no more than today's have come.
+  claim (@weekday?.visitors_by_morning() else 0) <= @directed
+  claim if @weekday is some(today) { @arrived <= today.visitors_by_evening() }
+  claim (@ending == :weekend)
+    == (@weekday == :friday and @directed == Weekday.friday.visitors_by_evening())
+  // Each night that's past has had its three callers, and no more come until a day is finished.
+  claim match @weekday {
+    some(today) => if today != :friday and @directed == today.visitors_by_evening() {
+      0 <= @late_callers.size - callers_a_night * Int(today) <= callers_a_night
+    } else {
+      @late_callers.size == callers_a_night * Int(today)
+    }
+    none => @late_callers.is_empty()
+  }
+  // Only sending a visitor or a late caller changes the directory.
+  claim every method except [send, work_night, misdirect_late_caller] {
     @directory == old @directory
-      and @lobby.size >= old @lobby.size
+  }
+  // Only sending a visitor disturbs anyone who is waiting, or counts for or against the player.
+  claim every method except [send] {
+    @lobby.size >= old @lobby.size
       and @lobby[..old @lobby.size] == old @lobby
+      and @directed == old @directed
+      and @mistakes == old @mistakes
+  }
+  // Whatever happens, no office is lost or has its sign changed.
+  claim every method {
+    every office in (old @directory).offices { @directory.offices.has(office) }
   }
 
 // The first visitors are one for each floor, and then one who fits two signs.
@@ -65,6 +98,35 @@ pub fn Game.new() -> Game {
   Game { directory }
 }
 
+// Whether anyone has been sent, on any day.
+pub fn Game.has_begun(self) -> Bool { @directed > 0 or @mistakes > 0 }
+
+pub fn Game.choose_week(edit self, is_week: Bool) {
+  require not @has_begun()
+  claim if is_week { @weekday == :monday } else { @weekday is none }
+
+  @weekday = if is_week { :monday } else { none }
+}
+
+// How many of a weekday's visitors are still to be directed.
+pub fn Game.to_go(self) -> Int? {
+  claim (result is none) == (@weekday is none)
+  claim if result is some(left) and @weekday is some(today) {
+    @lobby.size <= left <= today.visitors
+  }
+
+  // A day is finished exactly when all of its visitors have come, and none is still waiting.
+  claim (result == 0) == (@weekday?.visitors_by_evening() == @arrived and @lobby.is_empty())
+
+  (try @weekday).visitors_by_evening() - @directed
+}
+
+pub fn Game.is_night(self) -> Bool { @ending is none and @to_go() == 0 }
+
+pub fn Game.expects_more(self) -> Bool {
+  @ending is none and @weekday?.visitors_by_evening() != @arrived
+}
+
 pub fn Game.place_of(self, id: Int) -> Size? {
   // An id finds its own visitor, and nobody else.
   claim every place in 0..@lobby.size { (result == place) == (@lobby[place].id == id) }
@@ -76,7 +138,7 @@ pub fn Game.place_of(self, id: Int) -> Size? {
 // Lets in one more visitor, who may be one too many.
 pub fn Game.admit(edit self, luck: Int) {
   // The newcomer joins the back of the line, and those who were waiting stay as they were.
-  claim if old @ending is none {
+  claim if old @expects_more() {
     @lobby.size == old @lobby.size + 1
       and @lobby[..old @lobby.size] == old @lobby
       and @lobby[old @lobby.size].id == old @arrived
@@ -86,8 +148,9 @@ pub fn Game.admit(edit self, luck: Int) {
   }
 
   claim @directory == old @directory and @directed == old @directed and @streak == old @streak
+  claim @weekday == old @weekday
 
-  if @ending is not none { return }
+  if not @expects_more() { return }
 
   @lobby.push(Visitor { id: @arrived, form: @next_form(luck), looks: luck })
   @arrived += 1
@@ -107,7 +170,7 @@ pub fn Game.send(edit self, place: Size, floor: Int, luck: Int) -> Verdict {
   spec sent = (old @lobby)[place]
   claim (result is :right) == (floor == (old @directory).floor_of(sent.form))
   claim if result is :right {
-    @directory == old @directory and @ending is none and @streak == old @streak + 1
+    @directory == old @directory and @ending is none | some(:weekend) and @streak == old @streak + 1
   } else {
     @directory.grew_from(old @directory, sent.form) and @streak == 0
   }
@@ -130,7 +193,7 @@ pub fn Game.send(edit self, place: Size, floor: Int, luck: Int) -> Verdict {
       and mistake.reissued == (old @lobby).count(it => not @directory.can_divide(it.form))
   }
 
-  claim @arrived == old @arrived
+  claim @arrived == old @arrived and @weekday == old @weekday and @late_callers == old @late_callers
 
   visitor = @lobby[place]
   belonged_on = @directory.floor_of(visitor.form)
@@ -138,6 +201,10 @@ pub fn Game.send(edit self, place: Size, floor: Int, luck: Int) -> Verdict {
   if floor == belonged_on {
     @directed += 1
     @streak += 1
+    if @weekday == :friday and @directed == Weekday.friday.visitors_by_evening() {
+      @ending = :weekend
+    }
+
     return :right
   }
 
@@ -158,6 +225,54 @@ pub fn Game.send(edit self, place: Size, floor: Int, luck: Int) -> Verdict {
     opened_on,
     reissued,
   })
+}
+
+// Whether it's night, and the porter hasn't yet seen all of its callers.
+pub fn Game.awaits_porter(self) -> Bool {
+  today = @weekday else return false
+  @is_night() and @late_callers.size < callers_a_night * (Int(today) + 1)
+}
+
+pub fn Game.work_night(edit self, luck: Int) {
+  // A night is worked to its end, and never twice.
+  claim not @awaits_porter() and @weekday == old @weekday
+  claim if not old @awaits_porter() { identical(self, old self) }
+
+  var dice = random.new(luck)
+  while @awaits_porter() {
+    @misdirect_late_caller(dice.below(1_000_000_000), dice.below(1_000_000_000))
+  }
+}
+
+fn Game.misdirect_late_caller(edit self, form_luck: Int, sign_luck: Int) {
+  proved require @awaits_porter()
+
+  // The form didn't go by mail, and its office is built as one of the player's would be.
+  claim @late_callers.last() is some(caller)
+    and @late_callers == old @late_callers + [caller]
+    and (old @directory).can_divide(caller.form)
+    and @directory.grew_from(old @directory, caller.form)
+    and @directory.offices[@directory.floor_of(caller.form) - 1].id == caller.office_id
+  claim @lobby.is_empty() and @weekday == old @weekday
+
+  form = draw_form(@directory, form_luck) else panic("the ministry isn't complete")
+  opened_on = @directory.open_office(form, planning.propose_sign(@directory, form, sign_luck))
+  @late_callers.push(LateCaller { form, office_id: @directory.office_on(opened_on).id })
+  if @directory.is_complete() { @ending = :complete }
+}
+
+// The callers of the latest night, in the order that they came.
+pub fn Game.latest_callers(self) -> List<LateCaller> {
+  @late_callers.chunks(callers_a_night).last() else []
+}
+
+pub fn Game.open_next_day(edit self) {
+  require @is_night() and not @awaits_porter()
+  claim @weekday is some(today) and (old @weekday)?.next() == today and @to_go() == today.visitors
+  claim @streak == 0 and @lobby.is_empty() and @ending is none
+
+  @weekday = @weekday?.next() else panic("no night follows Friday")
+  @streak = 0
 }
 
 // Nobody is replaced or moved, or has a form taken away that they could still use.

@@ -90,3 +90,59 @@ test "any day can be played, and its figures add up" (moves: List<(Move, Int)>) 
     expect (game.ending == :overflowed) == (waiting == 11)
   }
 }
+
+fn monday_morning() -> Game {
+  var game = game_with(3)
+  game.choose_week(true)
+  game
+}
+
+// Sends the rest of the day's visitors right, and returns how many that was.
+fn Game.finish_day(edit self) -> Int {
+  var sent = 0
+  loop {
+    @admit(@arrived)
+    visitor = @lobby.first() else return sent
+    expect @send(0, @directory.floor_of(visitor.form), 0) == :right
+    sent += 1
+  }
+}
+
+test "a faultless week has five days, four nights and a weekend" {
+  var game = monday_morning(), days = List<(Int, Int)>()
+  loop {
+    days.push((game.directory.floors(), game.finish_day()))
+    game.work_night(days.size)
+    if not game.is_night() { break }
+    game.open_next_day()
+  }
+
+  expect days == [(3, 15), (6, 20), (9, 25), (12, 30), (15, 35)]
+  expect (game.ending, game.directed, game.mistakes) == (:weekend, 125, 0)
+  expect game.late_callers.size == 12
+  expect game.latest_callers().map(caller => caller.office_id) == [12, 13, 14]
+}
+
+test "a day isn't finished while someone who was sent wrong is still waiting" {
+  var game = monday_morning()
+  for luck in 0..14 {
+    game.admit(luck)
+    _ = game.send(0, game.directory.floor_of(game.lobby[0].form), 0)
+  }
+
+  _ = game.misdirect(0, 0)
+  game.admit(0)
+  game.work_night(0)
+  expect (game.to_go(), game.lobby.size, game.directory.floors()) == (1, 1, 4)
+  expect game.finish_day() == 1 and game.is_night()
+}
+
+test "the porter stops at 96 floors, whichever of his callers reaches that" {
+  floors = each(92, 93, 94, 95)
+  var game = monday_morning()
+  while game.directory.floors() < floors { _ = game.misdirect(0, game.mistakes) }
+  _ = game.finish_day()
+  game.work_night(0)
+  expect game.directory.floors() == min(floors + 3, 96) and game.weekday == :monday
+  expect (game.ending == :complete) == (floors > 92) and game.is_night() == (floors == 92)
+}
