@@ -8,6 +8,7 @@
   --baize: #1f3d38;
   --brass: #e3b955;
   --red-tape: #a8322a;
+  --midnight: #35407f;
   --radius: 4px;
   --font-heading: Georgia, "Liberation Serif", "Times New Roman", serif;
   --font-sans: "Helvetica Neue", Arial, "Liberation Sans", sans-serif;

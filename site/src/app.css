@@ -36,6 +36,10 @@ h1 { margin: 0; font-size: 1.45rem; letter-spacing: 0.02em }
 .tallies dt { color: #c3d3c5; font-size: 0.72rem; letter-spacing: 0.1em; text-transform: uppercase }
 .tallies dd { margin: 0; color: var(--brass); font: 700 1.45rem var(--font-heading); white-space: nowrap }
 
+.today { display: flex; align-items: baseline; gap: 7px; margin: 0; white-space: nowrap }
+.today span { font-size: 0.72rem; font-weight: 700; letter-spacing: 0.1em; text-transform: uppercase }
+.today b { color: var(--brass); font: 700 1.45rem var(--font-heading) }
+
 .controls { display: flex }
 header button { border-color: var(--brass); background: none; color: var(--paper) }
 header button:hover { background: #fff2 }
@@ -63,6 +67,9 @@ header button:hover { background: #fff2 }
 @media (width < 1050px) {
   main { grid-template-columns: 0 290px minmax(0, 1fr) 0 }
   h1 { font-size: 1.1rem }
+  .today { flex-direction: column; align-items: center; gap: 0; line-height: 1.1 }
+  .today span { font-size: 0.65rem; letter-spacing: 0 }
+  .today b { font-size: 1.1rem }
 }
 
 @media (width < 700px) {
@@ -74,6 +81,14 @@ header button:hover { background: #fff2 }
   .tallies div { flex-direction: column; align-items: center; gap: 0 }
   .tallies dt { font-size: 0.6rem; letter-spacing: 0 }
   .tallies dd { font-size: 1.1rem }
+}
+
+/* There's no room for a fourth figure, so the day has a line of its own. */
+@media (width < 440px) {
+  header:has(.today) { flex-wrap: wrap; row-gap: 0 }
+  header:has(.today) .title { flex: 1 1 0 }
+  .today { order: 1; flex: 100%; flex-direction: row; align-items: baseline; justify-content: center; gap: 6px }
+  .today span, .today b { font-size: 0.8rem; line-height: 1 }
 }
 
 /* On an upright phone the desk goes below the tower, and the page scrolls sooner than squeeze the

@@ -11,6 +11,7 @@ import ./game { Game, lobby_capacity }
 import ./keys
 import ./lobby { Lobby }
 import ./personnel
+import ./report { Report }
 import ./sounds
 import ./tea_break { TeaBreak }
 import ./tower { Tower }
@@ -23,6 +24,10 @@ claim never uses Directory.open_office except [Game.send, Game.work_night]
 claim never uses Game.send except [day.send]
 claim never uses day.send except [carrying.drop, day.send_from_desk]
 claim never uses day.send_from_desk except [Tower, keys.press]
+
+// The porter comes only on the heels of a send, and only his report opens the next day.
+claim never uses Game.work_night except [day.send]
+claim never uses Game.open_next_day except [Report]
 
 // A fresh game or directory is made only as the page loads, or for a new day.
 claim never uses Game.new except [day.game_on_loading, day.start_over]
@@ -70,7 +75,7 @@ view Page() {
 
 view Workplace() {
   <Skyline/>
-  <Desk/>
+  if day.is_night { <Report/> } else { <Desk/> }
   <Tower/>
   <Lobby/>
   <Carried/>
@@ -87,6 +92,9 @@ view Header() {
         }
       </div>
     </div>
+    if day.game.weekday is some(today) and day.game.to_go() is some(to_go) {
+      <p class="today"><span>{today.label}</span>" "<b>"{to_go} to go"</b></p>
+    }
     <dl class="tallies">
       <div><dt>"Directed"</dt><dd>"{day.game.directed}"</dd></div>
       <div><dt>"Floors"</dt><dd>"{day.game.directory.floors()}"</dd></div>

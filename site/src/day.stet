@@ -1,4 +1,4 @@
-// The day that's being played, and everything that the player can do to it.
+// The day or the week that's being played, and everything that the player can do to it.
 import ./dice { Dice }
 import ./game { Game, Mistake, Visitor }
 import ./pace
@@ -36,18 +36,26 @@ var building_work_left = 0s
 pub live at_desk: Visitor? =
   @game.lobby.first_where(visitor => visitor.id == @chosen_id) else @game.lobby.first()
 
-// The clock waits for the first visitor to be sent, so that there's time to read the page.
-pub live has_begun = @last_trip is not none
+pub live has_begun = @game.has_begun()
+pub live is_week = @game.weekday is not none
+pub live is_night = @game.is_night()
 pub live is_over = @game.ending is not none
 pub live is_building = @building_work_left > 0s
 pub live waiting_digit: Digit? = @half_typed?.digit
 
+// Each day's clock waits for its first visitor to be sent, so that there's time to read the page.
+live has_begun_today =
+  @game.directed > (@game.weekday?.visitors_by_morning() else 0) or @last_mistake is not none
+live is_on_the_clock = @has_clock and @has_begun_today and not @is_night
+
 // No proof follows a var, so this watches for an old game being put back, or a change that the
-// player isn't told of: the memorandum is always about the newest office, where it now stands.
+// player isn't told of: the memorandum is always about the newest office, where it now stands,
+// unless the porter built that.
 tested claim match @last_mistake {
   some(mistake) => mistake.opened.id == @game.directory.floors() - 1
     and @game.directory.offices.get(mistake.opened_on - 1) == mistake.opened
   none => @game.mistakes == 0
+    or @game.late_callers.last()?.office_id == @game.directory.floors() - 1
 }
 
 // A digit waits only during play, and only while the visitor that it was typed for is at the desk.
@@ -60,11 +68,17 @@ fn game_on_loading() -> Game { opening_game() }
 
 fn opening_game() -> Game {
   var opening = Game()
-  for _ in 0..3 { opening.admit(Dice.roll()) }
+  admit_early_birds(edit opening)
   opening
 }
 
+fn admit_early_birds(edit morning: Game) {
+  for _ in 0..3 { morning.admit(Dice.roll()) }
+}
+
 pub fn set_clock(is_on: Bool) { @has_clock = is_on }
+
+pub fn set_week(is_on: Bool) { @game.choose_week(is_on) }
 
 pub fn choose(id: Int) {
   if id != @half_typed?.visitor_id { forget_digit() }
@@ -87,11 +101,27 @@ pub fn send(id: Int, floor: Int) {
   }
 
   if not @has_clock { @game.admit(Dice.roll()) }
+  if @is_night { hand_over_to_porter() }
+}
+
+fn hand_over_to_porter() {
+  @game.work_night(Dice.roll())
+
+  // His offices renumber the floors that the memorandum names.
+  @last_mistake = none
+  rewind_clock()
+}
+
+pub fn open_next_day() {
+  if not @is_night { return }
+
+  @game.open_next_day()
+  admit_early_birds(edit @game)
 }
 
 fn commend() {
   sounds.ring_bell(@game.streak)
-  if @has_clock { personnel.note_score(@game.directed) }
+  if @has_clock and not @is_week { personnel.note_score(@game.directed) }
 }
 
 fn call_the_builders(mistake: Mistake) {
@@ -130,7 +160,7 @@ pub fn type_digit(digit: Digit) {
 pub fn forget_digit() { @half_typed = none }
 
 task run_clock {
-  run while @has_clock and @has_begun and not @is_paused and not @is_over
+  run while @is_on_the_clock and not @is_paused and not @is_over
 
   // Time alone never sends anyone, or takes the tower down.
   claim never uses Game.send
@@ -144,6 +174,8 @@ task run_clock {
 }
 
 fn mind_the_door() {
+  if not @game.expects_more() { return }
+
   if @game.lobby.is_empty() {
     @until_next_visitor = min(@until_next_visitor, pace.longest_lull)
   }
@@ -165,7 +197,7 @@ pub fn pause() {
 pub fn resume() { @is_paused = false }
 
 task pause_on_leaving {
-  run while @has_clock and @has_begun
+  run while @is_on_the_clock
 
   loop {
     await Window.wait_for(["blur", "visibilitychange"])
@@ -174,12 +206,18 @@ task pause_on_leaving {
 }
 
 pub fn start_over() {
+  was_week = @is_week
   @game = opening_game()
+  set_week(was_week)
   @architect = Dice.roll()
   @last_trip = none
   @last_mistake = none
   @is_paused = false
   @chosen_id = none
+  rewind_clock()
+}
+
+fn rewind_clock() {
   @time_open = 0s
   @until_next_visitor = pace.first_gap
   @building_work_left = 0s

@@ -38,6 +38,12 @@ pub fn Directory.floors(self) -> Size { @offices.size }
 
 pub fn Directory.office_on(self, floor: Int) -> Office { @offices[floor - 1] }
 
+pub fn Directory.floor_with_id(self, id: Size) -> Int? {
+  claim every at, office in @offices { (result == at + 1) == (office.id == id) }
+
+  (try @offices.find_where(office => office.id == id)) + 1
+}
+
 // This is the rule that the player is given.
 spec fn Directory.belongs(self, form: Form, floor: Int) -> Bool {
   1 <= floor <= @offices.size

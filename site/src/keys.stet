@@ -17,7 +17,7 @@ pub const commands: List<Command<Order>> = [
 var listener = shortcuts.Listener()
 
 pub fn press(event: KeyEvent) {
-  if day.is_over { return }
+  if day.is_over or day.is_night { return }
 
   match @listener.press(event, commands) {
     some(:aim(floors_up)) => aim(floors_up)

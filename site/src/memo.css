@@ -14,6 +14,7 @@
 h2 { margin: 0; color: var(--red-tape); font: 700 0.9rem var(--font-typed); letter-spacing: 0.06em; text-transform: uppercase }
 p { margin: 0 }
 .aside { color: #625b57; font-size: 0.92em; font-style: italic }
+.choices { display: flex; flex-wrap: wrap; gap: 2px 12px }
 
 @keyframes arrive {
   from { translate: -100% 0; rotate: -6deg }

@@ -1,4 +1,5 @@
 // The ministry's latest word to the player.
+import ./calendar { Weekday }
 import ./day
 import ./game { Mistake, lobby_capacity }
 import ./planning { name_of }
@@ -7,6 +8,8 @@ pub view Memo() {
   <div class="tray" role="status">
     if day.last_mistake is some(mistake) {
       <NewOffice key={mistake.opened.id} mistake={mistake}/>
+    } else if day.game.weekday is some(today) and today != :monday {
+      <Morning today={today}/>
     } else {
       <Welcome/>
     }
@@ -19,15 +22,34 @@ view Welcome() {
     <p><strong>"Drag each visitor to their floor,"</strong>" or just press the floor."</p>
     <p>"If you send anyone wrong, we'll build a new department to prevent confusion."</p>
     <p class="aside">"The lobby holds {lobby_capacity}. Kindly don't let it overflow."</p>
-    <label class="aside">
-      <input
-        type="checkbox"
-        checked={not day.has_clock}
-        disabled={day.has_begun}
-        on.change={day.set_clock(not checked)}
-      />
-      "Play without the clock"
-    </label>
+    <div class="choices">
+      <label class="aside">
+        <input
+          type="checkbox"
+          checked={day.is_week}
+          disabled={day.has_begun}
+          on.change={day.set_week(checked)}
+        />
+        "Work a week"
+      </label>
+      <label class="aside">
+        <input
+          type="checkbox"
+          checked={not day.has_clock}
+          disabled={day.has_begun}
+          on.change={day.set_clock(not checked)}
+        />
+        "Play without the clock"
+      </label>
+    </div>
+  </article>
+}
+
+view Morning(today: Weekday) {
+  <article class="memo">
+    <h2>"Good morning"</h2>
+    <p>"It's {today.label}, and we expect {today.visitors} visitors."</p>
+    <p>"The night porter has been helping, so " <strong>"read the directory again."</strong></p>
   </article>
 }
 

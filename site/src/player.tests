@@ -65,3 +65,41 @@ pub fn open_tower(floors: Int) -> BrowserTab {
   for _ in 3..floors { send_wrong(tab) }
   tab
 }
+
+pub fn open_week(has_clock: Bool = true) -> BrowserTab {
+  tab = open_tab("/")
+  tab.click("Work a week")
+  if not has_clock { tab.click("Play without the clock") }
+  tab
+}
+
+// The day and the number to go, and then the tallies.
+pub fn figures(tab: BrowserTab) -> Text {
+  (tab.texts(css(".today > *")) + tallies(tab)).join(", ")
+}
+
+// Sends this many visitors right, waiting for them if need be.
+pub fn direct(tab: BrowserTab, visitors: Int) {
+  for _ in 0..visitors {
+    expect becomes_true(15s, () => tab.is_visible(css(".paper")))
+    send_right(tab)
+  }
+}
+
+pub fn finish_day(tab: BrowserTab) {
+  direct(tab, tab.texts(css(".today b"))[0].cut(' ').0.to_int() else panic("that isn't a number"))
+}
+
+pub fn leave_report(tab: BrowserTab) {
+  wait(1s)
+  tab.click(css(".report button"))
+  wait(1s)
+}
+
+// Finishes this many days, and opens the next.
+pub fn work_days(tab: BrowserTab, days: Int) {
+  for _ in 0..days {
+    finish_day(tab)
+    leave_report(tab)
+  }
+}

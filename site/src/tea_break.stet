@@ -39,7 +39,13 @@ pub view TeaBreak() {
       <li>
         "Word gets around about a helpful clerk, so a streak draws a crowd. Building work puts them off."
       </li>
-      <li>"The day ends when more than {lobby_capacity} people are waiting."</li>
+      if day.is_week {
+        <li>
+          "A day is finished once all of its visitors have been sent right. The week ends on Friday, or when more than {lobby_capacity} people are waiting."
+        </li>
+      } else {
+        <li>"The day ends when more than {lobby_capacity} people are waiting."</li>
+      }
     </ul>
     <KeysHelp/>
     <footer class="row">

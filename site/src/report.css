@@ -1,0 +1,34 @@
+.report {
+  grid-area: desk / desk / lobby / desk;
+  z-index: 3;
+  display: flex;
+  flex-direction: column;
+  gap: 10px;
+  min-height: 0;
+  margin: 16px 16px 16px 20px;
+  padding: 12px 14px;
+  overflow: hidden auto;
+  border-top: 6px solid var(--midnight);
+  background: var(--paper);
+  box-shadow: 3px 3px 0 #2b283333;
+  font: 0.95rem / 1.28 var(--font-heading);
+  scrollbar-width: thin;
+}
+
+h2 { margin: 0; outline: 0; color: var(--midnight); font: 700 0.9rem var(--font-typed); text-transform: uppercase }
+.apology { margin: 0; color: #625b57; font-style: italic }
+ol { margin: 0; padding: 0; list-style: none }
+li { margin: 0; padding: 0.6em 0; border-top: 1px dotted }
+button { flex: none; font-family: var(--font-sans) }
+.drying { opacity: 0.4 }
+
+@media (width < 700px) or (height < 620px) {
+  .report { gap: 2px; margin: 6px; padding: 4px 8px 6px; border-top-width: 3px; font-size: 0.8rem; line-height: 1.2 }
+  h2 { font-size: 0.75rem }
+  li { padding: 0.3em 0 }
+}
+
+/* It's as tall as the desk and the lobby together, so that no floor moves. */
+@media (width < 560px) or ((width < 700px) and (height >= 480px)) {
+  .report { height: 272px; margin: 0 }
+}

@@ -1,0 +1,44 @@
+// The night porter's report. It lies over the empty desk and lobby, beside the new directory.
+import ./day
+import ./game { LateCaller }
+import ./planning { name_of }
+
+pub view Report() {
+  // The presses that sent the day's last visitor may not have stopped yet.
+  var takes_presses = false
+
+  task let_ink_dry {
+    await sleep(1s)
+    @takes_presses = true
+  }
+
+  today = day.game.weekday else return
+  tomorrow = today.next() else return
+
+  <section class="report" aria-label="The night porter's report">
+    // The focus isn't put on the button, where an Enter that's still held would press it.
+    <h2 tabindex="-1" autofocus>"{today.label} night: the porter's report"</h2>
+    <p class="apology">"Three came late. I did my best."</p>
+    <ol>
+      for caller in day.game.latest_callers() { <Entry caller={caller}/> }
+    </ol>
+    <button
+      class="primary"
+      class.drying={not @takes_presses}
+      on.click={if @takes_presses { day.open_next_day() }}
+    >
+      "Open on {tomorrow.label}"
+    </button>
+  </section>
+}
+
+// A later office may have moved this one up, or taken the form from it, so it's found by its id.
+view Entry(caller: LateCaller) {
+  floor = day.game.directory.floor_with_id(caller.office_id) else panic("no office is ever lost")
+  office = day.game.directory.office_on(floor)
+
+  <li>
+    "I misdirected {caller.form.words()}. So the {name_of(office)} is on {floor}, for: "
+    <strong>"{office.sign.words()}."</strong>
+  </li>
+}
