@@ -146,3 +146,23 @@ test "the porter stops at 96 floors, whichever of his callers reaches that" {
   expect game.directory.floors() == min(floors + 3, 96) and game.weekday == :monday
   expect (game.ending == :complete) == (floors > 92) and game.is_night() == (floors == 92)
 }
+
+test "a late caller's office is found where it stands, even once the next has moved it" {
+  var evening = monday_morning(), moved = 0, relieved = 0
+  _ = evening.finish_day()
+  for luck in 0..30 {
+    var game = copy evening
+    game.misdirect_late_caller(luck, luck)
+    caller = game.late_callers[0]
+    opened_on = game.directory.floor_of(caller.form)
+    office = game.directory.office_on(opened_on)
+    game.work_night(luck)
+
+    floor = game.directory.floor_with_id(caller.office_id) else panic("the office is gone")
+    expect game.directory.office_on(floor) == office
+    if floor != opened_on { moved += 1 }
+    if floor != game.directory.floor_of(caller.form) { relieved += 1 }
+  }
+
+  expect moved > 0 and relieved > 0
+}

@@ -7,7 +7,7 @@ const kinds: List<List<Text>> = [
   ["geese", "hats", "cheese", "ghosts", "umbrellas", "the moon"],
 ]
 
-fn seems_to_fit(sign: Str, form: [Text]) -> Bool {
+pub fn seems_to_fit(sign: Str, form: [Text]) -> Bool {
   kinds.all(kind => {
     named = kind.filter(word => sign.lower_ascii().contains(word))
     named.is_empty() or named.any(word => form.has(word))

@@ -1,5 +1,7 @@
 import test_tabs { BrowserTab, becomes_true, css, wait }
-import ./player { direct, figures, finish_day, leave_report, open_week, right_floor }
+import ./player {
+  direct, figures, finish_day, leave_report, open_week, right_floor, seems_to_fit, send_wrong,
+}
 
 with test_tabs
 
@@ -46,4 +48,41 @@ test "an Enter that's held from the last send doesn't leave the report" {
   tab.press("tab")
   tab.press("enter")
   expect figures(tab) == "Tuesday, 20 to go, 15, 6, 3/10"
+}
+
+// What the report should say of each floor that's marked, going by the directory.
+fn marked_offices(tab: BrowserTab) -> List<Text> {
+  tab.texts(css(".floor:has(.new) .floor-number")).map(floor => {
+    name = tab.texts(css("#floor-{floor} .name"))[0].replace(" (by mail only)", "")
+    "the {name} is on {floor}, for: {tab.texts(css("#floor-{floor} .sign"))[0]}."
+  })
+}
+
+// The office that an entry reports, whose sign has to fit the entry's form.
+fn office_in(entry: Str) -> Text {
+  (form, some(office)) = entry.cut_text(". So ") else panic("an entry has two sentences")
+  (_, some(sign)) = office.cut_text("for: ") else panic("an entry ends with a sign")
+  [_, _, _, color, _, _, stamp, _, subject, ..] =
+    form.lower_ascii().words().map(Text).list() else panic("that isn't a form")
+  expect seems_to_fit(sign, [color, stamp, if subject == "the" { "the moon" } else { subject }])
+  office
+}
+
+test "each night's three offices, and no others, are marked New where the report puts them" {
+  set_time_limit(240s)
+  tab = open_week(has_clock: false)
+  expect marked_offices(tab) == []
+  for floors in [6, 9, 12, 15] {
+    finish_day(tab)
+    reported = tab.texts(css(".report li")).map(entry => office_in(entry))
+    leave_report(tab)
+    expect reported.size == 3 and tab.count(css(".floor")) == floors
+    expect marked_offices(tab).sorted() == reported.sorted()
+  }
+
+  // A mistake moves the marks with their offices, and its own office gets none.
+  signs = tab.texts(css(".floor:has(.new) .sign"))
+  send_wrong(tab)
+  expect tab.texts(css(".floor:has(.new) .sign")) == signs
+  expect tab.count(css(".floor[aria-description^='New']")) == 3
 }

@@ -88,6 +88,7 @@ hgroup p { margin: 0; color: var(--ink); font-size: 0.85rem; font-weight: 700 }
 
 /* A mark follows its sign, on a line of its own if need be. The name says "by mail" if it shows. */
 .mark { margin-block: 1px; padding: 1px 3px; border-radius: 3px; color: var(--ink); font-size: clamp(10px, var(--row) * 0.2, 14px); font-weight: 700; white-space: nowrap }
+.new { background: var(--brass) }
 .by-mail { display: none; background: #c3d3c5 }
 
 /* A drawing fills its row, but has no say in the row's height. */

@@ -33,6 +33,7 @@ pub view Tower() {
 
 view Floor(office: Office, floor: Int) {
   live is_by_mail = day.game.directory.cases(floor).size == 1
+  live is_new = day.game.latest_callers().any(caller => caller.office_id == office.id)
 
   // The pause keeps a double click from also sending the next visitor, whose form nobody has read.
   action click() {
@@ -47,6 +48,7 @@ view Floor(office: Office, floor: Int) {
     id="floor-{floor}"
     class="plain floor"
     aria-label="Floor {floor}: {office.sign.words()}"
+    aria-description={spoken_marks(@is_new, @is_by_mail)}
     class.target={carrying.target == floor}
     class.newest={day.last_mistake?.opened.id == office.id}
     on.click={if event.click_count == 0 { day.send_from_desk(floor) } else { click() }}
@@ -57,6 +59,7 @@ view Floor(office: Office, floor: Int) {
       <Symbols sign={office.sign}/>
       <span class="lettering">
         <span class="sign">{office.sign.words()}</span>
+        if @is_new { <span class="mark new">"New"</span> }
         if @is_by_mail { <span class="mark by-mail">"By mail only"</span> }
         <span class="name">
           {planning.name_of(office)}
@@ -69,6 +72,14 @@ view Floor(office: Office, floor: Int) {
       <Arrival key={day.game.directed + day.game.mistakes} trip={trip}/>
     }
   </button>
+}
+
+// A floor's label stands in for all that's on its plate, so a screen reader is told these apart.
+table spoken_marks(is_new: Bool, is_by_mail: Bool) -> Str? {
+  true  | true  => "New, by mail only"
+  true  | false => "New"
+  false | true  => "By mail only"
+  false | false => none
 }
 
 // A timer removes this, and not its animation, so that it also shows when motion is reduced.
