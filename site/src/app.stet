@@ -50,7 +50,7 @@ task unveil_portrait {
 
   @shows_portrait = false
   if not day.is_over { return }
-  sounds.close_for_the_day()
+  sounds.close_for_the_day(day.game.ending == :weekend)
   await sleep(2s)
   @shows_portrait = true
 }

@@ -1,4 +1,4 @@
-// The end of the day: the tower's portrait, and the clerk's review.
+// The end of the day or the week: the tower's portrait, and the clerk's review.
 import browser
 import icons { Icon }
 import extra/zoomable { Zoomable }
@@ -48,16 +48,32 @@ pub view Closing(ending: Ending) {
     <article class="review">
       // The focus isn't put on a button, where a late Enter would throw the portrait away.
       <h2 tabindex="-1" autofocus>{headline(ending)}</h2>
-      <p class="critique">{critique(day.game.mistakes)}</p>
+      <p class="critique">
+        if ending == :weekend and day.game.mistakes == 0 {
+          "Not one mistake all week. The night porter has had to do everything himself."
+        } else {
+          {critique(day.game.mistakes)}
+        }
+      </p>
       <dl>
         <div><dt>"Visitors directed"</dt><dd>"{day.game.directed}"</dd></div>
         <div><dt>"Offices caused"</dt><dd>"{day.game.mistakes}"</dd></div>
+        if day.is_week {
+          <div><dt>"The night porter's offices"</dt><dd>"{day.game.late_callers.size}"</dd></div>
+        }
         <div><dt>"Your rank"</dt><dd>{rank(day.game.directed)}</dd></div>
       </dl>
+      if day.is_week and personnel.best_week is some(best) {
+        <p class="best">
+          "Your best week against the clock: {best.directed} directed, {best.mistakes.with_noun("mistake", "mistakes")}"
+        </p>
+      }
       if personnel.most_directed > 0 {
         <p class="best">"Your best day against the clock: {personnel.most_directed} directed"</p>
       }
-      <button class="primary" on.click={day.start_over()}>"Start a new day"</button>
+      <button class="primary" on.click={day.start_over()}>
+        if day.is_week { "Start a new week" } else { "Start a new day" }
+      </button>
       <button on.click={save_portrait()}><Icon name={icons.download}/>"Save the portrait"</button>
     </article>
   </div>

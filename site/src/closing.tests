@@ -1,5 +1,7 @@
 import test_tabs { BrowserTab, becomes_true, css, open_tab, wait }
-import ./player { give_up, send_right, send_wrong, tallies }
+import ./player {
+  direct, figures, finish_day, give_up, open_week, send_right, send_wrong, tallies, work_days,
+}
 
 with test_tabs
 
@@ -63,4 +65,59 @@ test "a visitor who is being dragged when the day ends is put down" {
   expect not tab.is_visible(css(".carried"))
   tab.pointer_up()
   expect tallies(tab) == ["0", "3", "3/10"]
+}
+
+// The captions of the floors that the portrait marks as the porter's.
+fn porters_captions(tab: BrowserTab) -> List<Text> { tab.texts(css("g:has(> .porters) .caption")) }
+
+test "no night follows Friday, and a week without the clock sets no record" {
+  set_time_limit(240s)
+  tab = open_week(has_clock: false)
+  for key in ["2", "1"] { tab.press(key) }
+  wait(1s)
+  work_days(tab, 1)
+  expect figures(tab) == "Tuesday, 20 to go, 15, 7, 3/10"
+  work_days(tab, 3)
+  expect figures(tab) == "Friday, 35 to go, 90, 16, 3/10"
+  finish_day(tab)
+  expect tab.count(css(".report")) == 0
+  wait(2s)
+  expect tab.texts(css(".review h2")) == ["You made it to the weekend!"]
+  expect tab.texts(css(".review dd")) == ["125", "1", "12", "Undersecretary for Upstairs"]
+  expect tab.texts(css(".inscription")) == ["Friday · 16 floors · 125 visitors directed"]
+  expect porters_captions(tab).size == 12 and tab.count(css(".best")) == 0
+  expect not porters_captions(tab).any(caption => caption.contains("Bureau of"))
+
+  tab.click("Start a new week")
+  expect figures(tab) == "Monday, 15 to go, 0, 3, 3/10"
+}
+
+test "an overflow on Wednesday ends the week, and the portrait marks the porter's six offices" {
+  set_time_limit(120s)
+  tab = open_week()
+  work_days(tab, 2)
+  direct(tab, 1)
+  give_up()
+  expect tab.texts(css(".review h2")) == ["The lobby has overflowed"]
+  expect tab.texts(css(".inscription")) == ["Wednesday · 9 floors · 36 visitors directed"]
+  expect tab.texts(css(".review dd")) == ["36", "0", "6", "Deputy Gesturer"]
+  expect tab.texts(css(".best")) == ["Your best week against the clock: 36 directed, 0 mistakes"]
+
+  marked = porters_captions(tab)
+  unmarked = tab.texts(css(".caption")).filter(caption => not marked.has(caption))
+  expect unmarked.map(caption => Text(caption[3..]))
+    == ["General Inquiries", "Office of Glum Affairs", "Department of Geese"]
+}
+
+test "the porter stops at 96 floors, and leaves no report" {
+  set_time_limit(240s)
+  tab = open_week()
+  for _ in 0..92 { send_wrong(tab) }
+  finish_day(tab)
+  expect tab.count(css(".report")) == 0
+  wait(2s)
+  expect tab.texts(css(".review h2")) == ["Every form has its own office"]
+  expect tab.texts(css(".inscription")) == ["Monday · 96 floors · 15 visitors directed"]
+  expect tab.texts(css(".review dd"))[..3] == ["15", "92", "1"] and porters_captions(tab).size == 1
+  expect tab.texts(css(".best")) == ["Your best week against the clock: 15 directed, 92 mistakes"]
 }

@@ -2,7 +2,7 @@
 import ./dice { Dice }
 import ./game { Game, Mistake, Visitor }
 import ./pace
-import ./personnel
+import ./personnel { WeekScore }
 import ./sounds
 import ./typing { Digit, read_digit }
 
@@ -102,6 +102,15 @@ pub fn send(id: Int, floor: Int) {
 
   if not @has_clock { @game.admit(Dice.roll()) }
   if @is_night { hand_over_to_porter() }
+  keep_records()
+}
+
+fn keep_records() {
+  if not @is_week { return }
+
+  if @is_over and @has_clock {
+    personnel.note_week(WeekScore { directed: @game.directed, mistakes: @game.mistakes })
+  }
 }
 
 fn hand_over_to_porter() {
@@ -187,6 +196,7 @@ fn mind_the_door() {
   @game.admit(Dice.roll())
   if @is_over { forget_digit() }
   @until_next_visitor = pace.gap_between_visitors(@time_open, @game.streak)
+  keep_records()
 }
 
 pub fn pause() {

@@ -1,5 +1,5 @@
 import test_tabs { BrowserTab, css, open_tab }
-import ./player { give_up, send_right, send_wrong }
+import ./player { direct, give_up, send_right, send_wrong, work_days }
 
 with test_tabs
 
@@ -31,4 +31,48 @@ test "muting is remembered" {
   tab.click("Mute")
   tab.reload()
   expect tab.attribute("Mute", "aria-pressed") == "true"
+}
+
+// Plays until Wednesday, and leaves the desk.
+fn play_week(tab: BrowserTab, directed: Int, mistakes: Int) {
+  for _ in 0..mistakes { send_wrong(tab) }
+  work_days(tab, 2)
+  direct(tab, directed - 35)
+  give_up()
+}
+
+test "the best week has the most directed and then the fewest mistakes, and isn't a best day" {
+  set_time_limit(240s)
+  tab = open_tab("/")
+
+  // This is how the file was written before there were weeks.
+  tab.store(:local, "personnel", `{"most_directed":2,"is_muted":true}`)
+  tab.reload()
+  tab.click("Work a week")
+  for (directed, mistakes, best) in [
+    (36, 1, "36 directed, 1 mistake"),
+    (36, 0, "36 directed, 0 mistakes"),
+    (36, 1, "36 directed, 0 mistakes"),
+    (37, 5, "37 directed, 5 mistakes"),
+    (36, 0, "37 directed, 5 mistakes"),
+  ] {
+    play_week(tab, directed, mistakes)
+    expect tab.texts(css(".best"))
+      == ["Your best week against the clock: {best}", "Your best day against the clock: 2 directed"]
+    tab.click("Start a new week")
+    tab.reload()
+    tab.click("Work a week")
+  }
+}
+
+test "a week that's given up isn't noted" {
+  tab = open_tab("/")
+  tab.click("Work a week")
+  direct(tab, 3)
+  tab.press("p")
+  tab.click("Start over")
+  tab.click("Demolish it")
+  direct(tab, 1)
+  give_up()
+  expect tab.texts(css(".best")) == ["Your best week against the clock: 1 directed, 0 mistakes"]
 }

@@ -22,8 +22,9 @@ pub fn groan_and_hammer() {
 
 pub fn open_door() { play(196.0, :triangle, seconds: 0.1) }
 
-pub fn close_for_the_day() {
-  for beat, pitch in [392.0, 370.0, 349.2, 329.6] {
+pub fn close_for_the_day(is_happy: Bool) {
+  tune = if is_happy { [392.0, 523.3, 659.3, 784.0] } else { [392.0, 370.0, 349.2, 329.6] }
+  for beat, pitch in tune {
     play(pitch, :triangle, seconds: 0.7, delay: 0.3 * F64(beat), loudness: 0.18)
   }
 }

@@ -6,12 +6,13 @@ import ../planning
 import ./building { Roof, Story, reach, roof_height, story_height }
 import ./people { Person }
 import ./skyline { Cloud }
-import ./symbols { ink }
+import ./symbols { ink, subject_outline }
 
 const width = 900
 const left = -width / 2
 const lobby_height = 100
 const foreground = 170
+const midnight: Literal = "#35407f"
 const typeface: Literal = "Georgia, 'Liberation Serif', 'Times New Roman', serif"
 
 fn ceiling_of(floor: Int) -> Int { -lobby_height - floor * story_height }
@@ -20,6 +21,7 @@ pub view Portrait(game: Game, architect: Int) {
   live floors = game.directory.floors()
   live top = min(ceiling_of(@floors) - roof_height - 70, -560)
   live height = foreground - @top
+  live last_day = game.weekday.map(today => "{today.label} · ") else ""
 
   <svg
     id="portrait"
@@ -32,6 +34,9 @@ pub view Portrait(game: Game, architect: Int) {
     for at, office in game.directory.offices {
       <g transform="translate(0 {ceiling_of(at + 1)})">
         <Caption office={office} floor={at + 1}/>
+        if game.late_callers.any(caller => caller.office_id == office.id) {
+          <PortersMark floor={at + 1}/>
+        }
         <Story office={office} architect={architect}/>
       </g>
     }
@@ -58,7 +63,10 @@ pub view Portrait(game: Game, architect: Int) {
         stroke-width="18"
       />
     </g>
-    <Plaque words="{@floors} floors · {game.directed.with_noun("visitor", "visitors")} directed"/>
+    <Plaque
+      breadth={if game.weekday is none { 460 } else { 560 }}
+      words="{@last_day}{@floors} floors · {game.directed.with_noun("visitor", "visitors")} directed"
+    />
   </svg>
 }
 
@@ -82,8 +90,10 @@ view Evening(top: Int) {
 }
 
 // The captions take turns on the two sides, which leaves each one room for two lines.
+fn side_of(floor: Int) -> Int { if floor % 2 == 0 { -1 } else { 1 } }
+
 view Caption(office: Office, floor: Int) {
-  side = if floor % 2 == 0 { -1 } else { 1 }
+  side = side_of(floor)
   x = side * (reach + 12)
   name = planning.name_of(office)
 
@@ -101,6 +111,15 @@ view Caption(office: Office, floor: Int) {
       <tspan x={x} y="36">"{floor}. {name}"</tspan>
     }
   </text>
+}
+
+// This hangs below a caption, in the room that the floor below leaves on that side.
+view PortersMark(floor: Int) {
+  <g class="porters" transform="translate({side_of(floor) * (reach + 82) - 70} 54)">
+    <rect width="140" height="24" rx="12" fill={midnight}/>
+    <path d={subject_outline(:moon)} transform="translate(8 4) scale(0.66)" fill="#ffe9a3"/>
+    <text x="30" y="18" font-size="18" fill="#fbf5e4">"Night porter"</text>
+  </g>
 }
 
 view Entrance() {
@@ -125,11 +144,11 @@ view Crowd(visitors: [Visitor]) {
   }
 }
 
-view Plaque(words: Str) {
+view Plaque(breadth: Int, words: Str) {
   <rect
-    x="-230"
+    x={-breadth / 2}
     y="82"
-    width="460"
+    width={breadth}
     height="78"
     rx="6"
     fill="#e3b955"
