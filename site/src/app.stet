@@ -42,14 +42,15 @@ claim before tea_break.demolish() {
   dialog.confirm returned true or tea_break.has_anything_to_lose returned false
 }
 
-var shows_portrait = false
+// A week that had ended comes back at its portrait.
+var shows_portrait = day.is_over
 
 // The full lobby stays in view for a moment, so that the player sees what happened.
 task unveil_portrait {
   restart on day.is_over
 
-  @shows_portrait = false
-  if not day.is_over { return }
+  if not day.is_over { @shows_portrait = false }
+  if @shows_portrait or not day.is_over { return }
   sounds.close_for_the_day(day.game.ending == :weekend)
   await sleep(2s)
   @shows_portrait = true

@@ -1,8 +1,10 @@
 // The day or the week that's being played, and everything that the player can do to it.
 import ./dice { Dice }
+import ./filing
 import ./game { Game, Mistake, Visitor }
 import ./pace
 import ./personnel { WeekScore }
+import ./saved_week { SavedWeek }
 import ./sounds
 import ./typing { Digit, read_digit }
 
@@ -16,21 +18,21 @@ const tick = 100ms
 pub var game = game_on_loading()
 
 // This seeds the look of the day's new floors.
-pub var architect = Dice.roll()
+pub var architect = filing.reopened?.architect else Dice.roll()
 
 pub var last_trip: Trip? = none
-pub var last_mistake: Mistake? = none
-pub var is_paused = false
+pub var last_mistake: Mistake? = filing.reopened?.memorandum
+pub var is_paused = filing.reopened is some(week) and week.game.ending is none and not week.game.is_night()
 var chosen_id: Int? = none
 var half_typed: HalfTyped? = none
 
 // Without the clock, a visitor comes in each time that one is sent, so only mistakes fill the
 // lobby.
-pub var has_clock = true
+pub var has_clock = filing.reopened?.has_clock else true
 
-var time_open = 0s
-var until_next_visitor = pace.first_gap
-var building_work_left = 0s
+var time_open: Duration = filing.reopened?.time_open else 0s
+var until_next_visitor: Duration = filing.reopened?.until_next_visitor else pace.first_gap
+var building_work_left: Duration = filing.reopened?.building_work_left else 0s
 
 // The visitor whose form is on the desk: the one that was picked, or else the first in line.
 pub live at_desk: Visitor? =
@@ -64,7 +66,7 @@ tested claim if @half_typed is some(typed) {
 }
 
 // A claim can't name a var's first value, so the one in app.stet names this.
-fn game_on_loading() -> Game { opening_game() }
+fn game_on_loading() -> Game { filing.reopened?.game else opening_game() }
 
 fn opening_game() -> Game {
   var opening = Game()
@@ -111,6 +113,16 @@ fn keep_records() {
   if @is_over and @has_clock {
     personnel.note_week(WeekScore { directed: @game.directed, mistakes: @game.mistakes })
   }
+
+  filing.save(SavedWeek {
+    game: @game,
+    architect: @architect,
+    memorandum: @last_mistake,
+    has_clock: @has_clock,
+    time_open: @time_open,
+    until_next_visitor: @until_next_visitor,
+    building_work_left: @building_work_left,
+  })
 }
 
 fn hand_over_to_porter() {
@@ -126,6 +138,7 @@ pub fn open_next_day() {
 
   @game.open_next_day()
   admit_early_birds(edit @game)
+  keep_records()
 }
 
 fn commend() {
@@ -216,6 +229,9 @@ task pause_on_leaving {
 }
 
 pub fn start_over() {
+  // If this tab has saved nothing, any week that's there is another's.
+  if @is_week and @has_begun { filing.discard() }
+
   was_week = @is_week
   @game = opening_game()
   set_week(was_week)

@@ -3,6 +3,7 @@
 // A new office is wedged in just above the one that it relieves, and has a narrower sign. So it
 // can't take anything from the floors above it, which come first, or from those below, whose forms
 // never fitted the wider sign.
+import json { Json }
 import ./forms { Form, all_forms }
 import ./signs { Sign }
 
@@ -14,10 +15,13 @@ pub data Office { key id: Size, sign: Sign }
 pub type Directory { pub readonly offices: List<Office> }
   claim @offices.size >= 1 and @offices[0].sign == Sign {}
   // No two offices share an id, and the next one's is free.
+  // allow(slow-guard): a tower has at most 96 floors, and is read only from the player's own save.
   claim every upper in 0..@offices.size {
     every lower in 0..upper { @offices[lower].id != @offices[upper].id }
   }
   claim every office in @offices { office.id < @offices.size }
+
+pub Directory is Json
 
 pub fn Directory.new() -> Directory {
   claim every form: Form {

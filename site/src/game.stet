@@ -1,4 +1,5 @@
 // A day or a week at the desk: who is waiting, and what comes of sending them somewhere.
+import json { Json }
 import random
 import ./calendar { Weekday }
 import ./directory { Directory, Office }
@@ -44,8 +45,9 @@ pub type Game {
   claim @arrived == @directed + @lobby.size
   claim (@ending == :overflowed) == (@lobby.size > lobby_capacity)
   claim @lobby.size <= lobby_capacity + 1
-  claim (@ending == :complete) == every form: Form { not @directory.can_divide(form) }
+  claim (@ending == :complete) == @directory.is_complete()
   // No two visitors share an id, and the next one's is free.
+  // allow(slow-guard): a claim above, which is tested first, limits the lobby to eleven.
   claim every behind in 0..@lobby.size {
     every ahead in 0..behind { @lobby[ahead].id != @lobby[behind].id }
   }
@@ -79,6 +81,8 @@ pub type Game {
   claim every method {
     every office in (old @directory).offices { @directory.offices.has(office) }
   }
+
+pub Game is Json
 
 // The first visitors are one for each floor, and then one who fits two signs.
 const first_forms = [

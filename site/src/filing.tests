@@ -1,0 +1,146 @@
+import test_tabs { BrowserTab, becomes_true, css, open_tab, wait }
+import ./player {
+  direct, figures, finish_day, give_up, leave_report, open_tower, open_week, send_right, send_wrong,
+  work_days,
+}
+
+with test_tabs
+
+// The page's words, and the look of its top floor.
+fn appearance(tab: BrowserTab) -> Text {
+  "{tab.screen()} {tab.attribute(css(".top .drawing > g"), "transform") else ""}"
+}
+
+fn reload_and_resume(tab: BrowserTab) {
+  tab.reload()
+  wait(1m)
+  tab.click("Back to work")
+}
+
+test "a week comes back in a tea break, with its tower, line and memorandum" {
+  set_time_limit(120s)
+  tab = open_week()
+  for key in ["2", "1"] { tab.press(key) }
+  memorandum = tab.texts(css(".memo > *"))
+  signs = tab.texts(css(".sign"))
+  look = tab.attribute(css("#floor-4 .story"), "transform")
+  reload_and_resume(tab)
+  expect figures(tab) == "Monday, 14 to go, 1, 4, 2/10"
+  expect tab.texts(css(".memo > *")) == memorandum and memorandum[0] == "Memorandum No. 1"
+  expect tab.texts(css(".sign")) == signs
+  expect tab.attribute(css("#floor-4 .story"), "transform") == look and look is not none
+  expect tab.is_visible("Visitor 1, with a pink form stamped Secret about cheese")
+  expect tab.is_visible("Visitor 2, with a yellow form stamped Urgent about geese")
+
+  // Six seconds of building work are left, and then two until the next visitor.
+  wait(7.8s)
+  expect figures(tab) == "Monday, 14 to go, 1, 4, 2/10"
+  wait(400ms)
+  expect figures(tab) == "Monday, 14 to go, 1, 4, 3/10"
+
+  finish_day(tab)
+  wait(2s)
+  report = appearance(tab)
+  for _ in 0..3 {
+    tab.reload()
+    expect appearance(tab) == report
+  }
+
+  leave_report(tab)
+  morning = appearance(tab)
+  reload_and_resume(tab)
+  wait(1m)
+  expect appearance(tab) == morning and figures(tab) == "Tuesday, 20 to go, 15, 7, 3/10"
+}
+
+test "an arrival is saved, with the streak and the pace" {
+  set_time_limit(120s)
+  tab = open_week()
+  direct(tab, 3)
+  expect becomes_true(1m, () => figures(tab).ends_with("8/10"))
+  line = tab.screen()
+  reload_and_resume(tab)
+  expect tab.screen() == line
+
+  // With no streak, or with the day's pace begun again, the second gap would be over 4.3 seconds.
+  expect becomes_true(5s, () => figures(tab).ends_with("9/10"))
+  expect becomes_true(4s, () => figures(tab).ends_with("10/10"))
+}
+
+test "a week without the clock comes back without it, and forgets a waiting digit" {
+  set_time_limit(120s)
+  tab = open_week(has_clock: false)
+  for _ in 0..7 { send_wrong(tab) }
+  tab.press("1")
+  expect tab.count(css(".typed")) == 1
+  reload_and_resume(tab)
+  wait(1m)
+  expect figures(tab) == "Monday, 15 to go, 0, 10, 10/10" and tab.count(css(".typed")) == 0
+}
+
+test "a week that has ended comes back at its portrait, until a new one is started" {
+  set_time_limit(120s)
+  tab = open_week()
+  send_wrong(tab)
+  give_up()
+  portrait = tab.screen()
+  tab.reload()
+  expect tab.screen() == portrait
+  tab.click("Start a new week")
+  tab.reload()
+  expect figures(tab) == "0, 3, 3/10" and not tab.is_visible("Back to work")
+}
+
+test "a single day, a week that hasn't begun and one that was demolished all begin afresh" {
+  set_time_limit(120s)
+  tab = open_tab("/")
+  match each("day", "unbegun", "demolished") {
+    "day" => send_wrong(tab)
+    "unbegun" => tab.click("Work a week")
+    else => {
+      tab.click("Work a week")
+      work_days(tab, 1)
+      tab.press("p")
+      tab.click("Start over")
+      tab.click("Demolish it")
+    }
+  }
+
+  tab.reload()
+  expect figures(tab) == "0, 3, 3/10" and not tab.is_visible("Back to work")
+}
+
+test "two tabs each play their own week, and the later save wins whole" {
+  set_time_limit(120s)
+  first = open_week(has_clock: false)
+  send_right(first)
+  second = open_tab("/")
+  second.click("Back to work")
+  for _ in 0..2 {
+    send_wrong(first)
+    send_right(second)
+  }
+
+  expect figures(first) == "Monday, 14 to go, 1, 5, 5/10"
+  expect figures(second) == "Monday, 12 to go, 3, 3, 3/10"
+  (last, expected) =
+    each((first, "Monday, 13 to go, 2, 5, 5/10"), (second, "Monday, 11 to go, 4, 3, 3/10"))
+  send_right(last)
+  for tab in [first, second] {
+    reload_and_resume(tab)
+    expect figures(tab) == expected
+  }
+}
+
+test "starting over in a tab that has saved nothing leaves another tab's week alone" {
+  other = open_tab("/")
+  is_week = each(false, true)
+  if is_week { other.click("Work a week") } else { send_right(other) }
+  tab = open_week(has_clock: false)
+  send_wrong(tab)
+  if not other.is_visible("Back to work") { other.press("p") }
+  other.click("Start over")
+  if not is_week { other.click("Demolish it") }
+  reload_and_resume(tab)
+  expect figures(tab) == "Monday, 15 to go, 0, 4, 4/10"
+}
