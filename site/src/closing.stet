@@ -4,6 +4,7 @@ import icons { Icon }
 import extra/zoomable { Zoomable }
 import ./art/portrait { Portrait }
 import ./day
+import ./filing
 import ./game { Ending }
 import ./personnel
 
@@ -46,6 +47,7 @@ pub view Closing(ending: Ending) {
       </Zoomable>
     </div>
     <article class="review">
+      <filing.Notice/>
       // The focus isn't put on a button, where a late Enter would throw the portrait away.
       <h2 tabindex="-1" autofocus>{headline(ending)}</h2>
       <p class="critique">

@@ -1,7 +1,7 @@
 // The day or the week that's being played, and everything that the player can do to it.
 import ./dice { Dice }
 import ./filing
-import ./game { Game, Mistake, Visitor }
+import ./game { Game, Mistake, Visitor, early_birds }
 import ./pace
 import ./personnel { WeekScore }
 import ./saved_week { SavedWeek }
@@ -22,7 +22,10 @@ pub var architect = filing.reopened?.architect else Dice.roll()
 
 pub var last_trip: Trip? = none
 pub var last_mistake: Mistake? = filing.reopened?.memorandum
-pub var is_paused = filing.reopened is some(week) and week.game.ending is none and not week.game.is_night()
+
+pub var is_paused =
+  filing.reopened is some(week) and week.game.ending is none and not week.game.is_night()
+
 var chosen_id: Int? = none
 var half_typed: HalfTyped? = none
 
@@ -48,6 +51,7 @@ pub live waiting_digit: Digit? = @half_typed?.digit
 // Each day's clock waits for its first visitor to be sent, so that there's time to read the page.
 live has_begun_today =
   @game.directed > (@game.weekday?.visitors_by_morning() else 0) or @last_mistake is not none
+
 live is_on_the_clock = @has_clock and @has_begun_today and not @is_night
 
 // No proof follows a var, so this watches for an old game being put back, or a change that the
@@ -56,8 +60,8 @@ live is_on_the_clock = @has_clock and @has_begun_today and not @is_night
 tested claim match @last_mistake {
   some(mistake) => mistake.opened.id == @game.directory.floors() - 1
     and @game.directory.offices.get(mistake.opened_on - 1) == mistake.opened
-  none => @game.mistakes == 0
-    or @game.late_callers.last()?.office_id == @game.directory.floors() - 1
+  none =>
+    @game.mistakes == 0 or @game.late_callers.last()?.office_id == @game.directory.floors() - 1
 }
 
 // A digit waits only during play, and only while the visitor that it was typed for is at the desk.
@@ -75,7 +79,7 @@ fn opening_game() -> Game {
 }
 
 fn admit_early_birds(edit morning: Game) {
-  for _ in 0..3 { morning.admit(Dice.roll()) }
+  for _ in 0..early_birds { morning.admit(Dice.roll()) }
 }
 
 pub fn set_clock(is_on: Bool) { @has_clock = is_on }
@@ -108,7 +112,7 @@ pub fn send(id: Int, floor: Int) {
 }
 
 fn keep_records() {
-  if not @is_week { return }
+  if not @is_week { return filing.withdraw_notice() }
 
   if @is_over and @has_clock {
     personnel.note_week(WeekScore { directed: @game.directed, mistakes: @game.mistakes })
@@ -231,6 +235,7 @@ task pause_on_leaving {
 pub fn start_over() {
   // If this tab has saved nothing, any week that's there is another's.
   if @is_week and @has_begun { filing.discard() }
+  filing.withdraw_notice()
 
   was_week = @is_week
   @game = opening_game()

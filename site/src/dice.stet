@@ -3,8 +3,10 @@ pub port Dice {
   roll() -> Int
 }
 
+pub const sides = 1_000_000_000
+
 pub data FairDice {}
 
 pub FairDice is Dice {
-  fn roll(self) -> Int { Random.below(1_000_000_000) }
+  fn roll(self) -> Int { Random.below(sides) }
 }

@@ -23,19 +23,19 @@ pub type Directory { pub readonly offices: List<Office> }
 
 pub Directory is Json
 
+const first_offices: List<Office> = [
+  Office { id: 0, sign: Sign {} },
+  Office { id: 1, sign: Sign { color: :only(:blue) } },
+  Office { id: 2, sign: Sign { subject: :only(:geese) } },
+]
+
 pub fn Directory.new() -> Directory {
   claim every form: Form {
     result.floor_of(form)
       == (if form.subject == :geese { 3 } else if form.color == :blue { 2 } else { 1 })
   }
 
-  Directory {
-    offices: [
-      Office { id: 0, sign: Sign {} },
-      Office { id: 1, sign: Sign { color: :only(:blue) } },
-      Office { id: 2, sign: Sign { subject: :only(:geese) } },
-    ],
-  }
+  Directory { offices: first_offices }
 }
 
 pub fn Directory.floors(self) -> Size { @offices.size }
@@ -151,4 +151,23 @@ fn Directory.plain_sign_for(self, form: Form) -> Sign {
 
   neighbor = @neighbor_of(form) else panic("the office can be divided")
   @office_on(@floor_of(form)).sign.telling_apart(form, neighbor)
+}
+
+// Whether a directory that was read from a save could have grown from the first one. An office
+// never gains a case, so if none is idle now, each took a proper share when it opened.
+pub fn Directory.grew_by_the_rules(self) -> Bool {
+  for at, office in @offices {
+    if office.id < first_offices.size { continue }
+    relieved = @offices[..at].last_where(below => below.id < office.id) else return false
+    if not office.sign.is_within(relieved.sign) { return false }
+  }
+
+  @offices.filter(office => office.id < first_offices.size) == first_offices
+    and Set.of(all_forms().map(form => @floor_of(form))).size == @floors()
+}
+
+// Whether this office was added to the first three, and took the form when it opened.
+pub fn Directory.could_have_opened_for(self, id: Size, form: Form) -> Bool {
+  id >= first_offices.size
+    and @offices.last_where(office => office.id <= id and office.sign.fits(form))?.id == id
 }

@@ -4,11 +4,38 @@ import ./saved_week { SavedWeek, read_week }
 
 const drawer = "week"
 
+table Trouble | words: Str {
+  damaged     | "Your saved week couldn't be brought back, so we've begun afresh."
+  unsaved     | "Your week couldn't be saved. A reload would lose your latest work."
+}
+
+var text_on_opening = Storage.get(:local, drawer)
+
 // The week that was there when the page opened.
-pub var reopened: SavedWeek? = fetch()
+pub var reopened: SavedWeek? = if @text_on_opening is some(text) { read_week(text) } else { none }
 
-fn fetch() -> SavedWeek? { read_week(try Storage.get(:local, drawer)) }
+var trouble: Trouble? = if @text_on_opening is not none and @reopened is none {
+  :damaged
+} else {
+  none
+}
 
-pub fn save(week: SavedWeek) { _ = Storage.set(:local, drawer, week.written()) }
+// Otherwise the page would apologize for it at every visit.
+task discard_if_damaged {
+  if @trouble == :damaged { discard() }
+}
+
+pub fn save(week: SavedWeek) {
+  // No week that was really played is refused when it's read back.
+  tested claim week.is_sound()
+
+  @trouble = if Storage.set(:local, drawer, week.written()) { none } else { :unsaved }
+}
 
 pub fn discard() { _ = Storage.set(:local, drawer, none) }
+
+pub fn withdraw_notice() { @trouble = none }
+
+pub view Notice() {
+  if @trouble is some(trouble) { <p class="notice" role="alert">{trouble.words}</p> }
+}

@@ -1,7 +1,6 @@
-import test_tabs { BrowserTab, becomes_true, css, open_tab, wait }
+import test_tabs { BrowserTab, becomes_true, css, open_tab, role, wait }
 import ./player {
-  direct, figures, finish_day, give_up, leave_report, open_tower, open_week, send_right, send_wrong,
-  work_days,
+  direct, figures, finish_day, give_up, leave_report, open_week, send_right, send_wrong, work_days,
 }
 
 with test_tabs
@@ -143,4 +142,52 @@ test "starting over in a tab that has saved nothing leaves another tab's week al
   if not is_week { other.click("Demolish it") }
   reload_and_resume(tab)
   expect figures(tab) == "Monday, 15 to go, 0, 4, 4/10"
+}
+
+test "a save that's cut short, or leaves an office no cases, is reported and discarded" {
+  set_time_limit(120s)
+  tab = open_tab("/")
+  tab.click("Mute")
+  direct(tab, 2)
+  give_up()
+  tab.click("Start a new day")
+  tab.click("Work a week")
+  send_wrong(tab)
+  saved = tab.stored(:local, "week") else panic("the week wasn't saved")
+
+  // This widens the new office's sign to all blue forms, which leaves the old one none.
+  widened =
+    saved.replace(`{"only":"approved"}`, `"whatever"`).replace(`{"only":"hats"}`, `"whatever"`)
+  tab.store(:local, "week", each(Text(""), Text(saved[..saved.size / 2]), widened))
+  tab.reload()
+  expect tab.texts(role(:alert)) == [Trouble.damaged.words]
+  expect figures(tab) == "0, 3, 3/10" and not tab.is_visible("Back to work")
+  expect tab.attribute("Mute", "aria-pressed") == "true" and tab.stored(:local, "week") is none
+
+  send_right(tab)
+  expect tab.count(css(".notice")) == 0
+  give_up()
+  expect tab.texts(css(".best")) == ["Your best day against the clock: 2 directed"]
+}
+
+test "while saving fails, each screen says so and play goes on" {
+  set_time_limit(120s)
+  tab = open_week(has_clock: false)
+  send_right(tab)
+  tab.set_storage_full(true)
+  send_wrong(tab)
+  expect tab.texts(css(".tray .notice")) == [Trouble.unsaved.words]
+  finish_day(tab)
+  expect tab.texts(css(".report .notice")) == [Trouble.unsaved.words]
+
+  tab.set_storage_full(false)
+  leave_report(tab)
+  expect tab.count(css(".notice")) == 0
+  tab.set_storage_full(true)
+  for _ in 0..8 { send_wrong(tab) }
+  wait(2s)
+  expect tab.texts(css(".review .notice")) == [Trouble.unsaved.words]
+
+  reload_and_resume(tab)
+  expect figures(tab) == "Tuesday, 20 to go, 15, 7, 3/10" and tab.count(css(".notice")) == 0
 }

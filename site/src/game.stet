@@ -7,6 +7,7 @@ import ./forms { Form, all_forms }
 import ./planning
 
 pub const lobby_capacity = 10
+pub const early_birds = 3
 pub const callers_a_night = 3
 
 // `looks` is a seed for how the visitor is drawn and what they say.

@@ -1,11 +1,13 @@
 // The ministry's latest word to the player.
 import ./calendar { Weekday }
 import ./day
+import ./filing
 import ./game { Mistake, lobby_capacity }
 import ./planning { name_of }
 
 pub view Memo() {
   <div class="tray" role="status">
+    <filing.Notice/>
     if day.last_mistake is some(mistake) {
       <NewOffice key={mistake.opened.id} mistake={mistake}/>
     } else if day.game.weekday is some(today) and today != :monday {

@@ -74,9 +74,7 @@ pub fn open_week(has_clock: Bool = true) -> BrowserTab {
 }
 
 // The day and the number to go, and then the tallies.
-pub fn figures(tab: BrowserTab) -> Text {
-  (tab.texts(css(".today > *")) + tallies(tab)).join(", ")
-}
+pub fn figures(tab: BrowserTab) -> Text { (tab.texts(css(".today > *")) + tallies(tab)).join(", ") }
 
 // Sends this many visitors right, waiting for them if need be.
 pub fn direct(tab: BrowserTab, visitors: Int) {

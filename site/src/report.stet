@@ -1,5 +1,6 @@
 // The night porter's report. It lies over the empty desk and lobby, beside the new directory.
 import ./day
+import ./filing
 import ./game { LateCaller }
 import ./planning { name_of }
 
@@ -16,6 +17,7 @@ pub view Report() {
   tomorrow = today.next() else return
 
   <section class="report" aria-label="The night porter's report">
+    <filing.Notice/>
     // The focus isn't put on the button, where an Enter that's still held would press it.
     <h2 tabindex="-1" autofocus>"{today.label} night: the porter's report"</h2>
     <p class="apology">"Three came late. I did my best."</p>

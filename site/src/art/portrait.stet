@@ -90,7 +90,9 @@ view Evening(top: Int) {
 }
 
 // The captions take turns on the two sides, which leaves each one room for two lines.
-fn side_of(floor: Int) -> Int { if floor % 2 == 0 { -1 } else { 1 } }
+fn side_of(floor: Int) -> Int {
+  if floor % 2 == 0 { -1 } else { 1 }
+}
 
 view Caption(office: Office, floor: Int) {
   side = side_of(floor)

@@ -1,0 +1,136 @@
+fn monday_morning() -> SavedWeek {
+  var game = Game()
+  game.choose_week(true)
+  for luck in 0..3 { game.admit(luck) }
+  SavedWeek {
+    game,
+    architect: 7,
+    memorandum: none,
+    has_clock: true,
+    time_open: 0s,
+    until_next_visitor: 2s,
+    building_work_left: 0s,
+  }
+}
+
+type Move = admit | send_right | send_wrong | finish_day
+
+// At night, any move opens the next day.
+fn SavedWeek.play(edit self, move: Move, luck: Int) {
+  if @game.ending is not none { return }
+  if @game.is_night() {
+    @game.open_next_day()
+    for visitor in 0..3 { @game.admit(luck +% visitor) }
+    return
+  }
+
+  if move == :admit or @game.lobby.is_empty() { @game.admit(luck) }
+  floor = @game.directory.floor_of(@game.lobby[0].form)
+  match move {
+    :admit => {}
+    :send_right => _ = @game.send(0, floor, luck)
+    :send_wrong => if @game.send(0, floor + 1, luck) is :wrong(mistake) { @memorandum = mistake }
+    :finish_day => while @game.to_go() != 0 { @play(:send_right, luck +% @game.directed) }
+  }
+
+  if @game.is_night() {
+    @game.work_night(luck)
+    @memorandum = none
+  }
+}
+
+test "any week can be played, and is read back at every step" (moves: List<(Move, Int)>) {
+  set_time_limit(240s)
+  var week = monday_morning()
+  for (move, luck) in moves {
+    if week.game.ending is not none { break }
+    week.play(move, luck)
+    expect read_week(week.written()) == (if week.game.has_begun() { some(week) } else { none })
+  }
+}
+
+// A Tuesday with two visitors waiting, written out so that it also stands for older saves.
+const tuesday = `
+  {"game":{"directory":{"offices":[
+    {"id":0,"sign":{}},
+    {"id":3,"sign":{"color":{"only":"pink"}}},
+    {"id":6,"sign":{"color":{"only":"pink"},"stamp":{"only":"void"}}},
+    {"id":1,"sign":{"color":{"only":"blue"}}},
+    {"id":4,"sign":{"color":{"only":"blue"},"subject":{"only":"hats"}}},
+    {"id":2,"sign":{"subject":{"only":"geese"}}},
+    {"id":5,"sign":{"stamp":{"only":"secret"},"subject":{"only":"geese"}}}]},
+  "lobby":[
+    {"id":17,"form":{"color":"green","stamp":"urgent","subject":"moon"},"looks":1,"times_misdirected":0},
+    {"id":16,"form":{"color":"pink","stamp":"void","subject":"cheese"},"looks":2,"times_misdirected":1}],
+  "arrived":18,"directed":16,"mistakes":1,"streak":0,"weekday":"tuesday",
+  "late_callers":[
+    {"form":{"color":"pink","stamp":"void","subject":"ghosts"},"office_id":3},
+    {"form":{"color":"blue","stamp":"approved","subject":"hats"},"office_id":4},
+    {"form":{"color":"yellow","stamp":"secret","subject":"geese"},"office_id":5}]},
+  "architect":7,
+  "memorandum":{"form":{"color":"pink","stamp":"void","subject":"cheese"},"belonged_on":2,
+    "opened":{"id":6,"sign":{"color":{"only":"pink"},"stamp":{"only":"void"}}},"opened_on":3,"reissued":0},
+  "has_clock":true,"time_open":900,"until_next_visitor":1100,"building_work_left":6000}
+  `
+
+test "a save is refused wherever it's cut short" {
+  expect read_week(tuesday) is not none
+  for size in 0..tuesday.size { expect read_week(tuesday[..size]) is none }
+}
+
+test "a save that breaks any one rule is refused" {
+  (was, now) = each(
+    // An office has no cases, poaches another's, isn't as it began, or shares an id.
+    (`"blue"},"subject":{"only":"hats"}`, `"blue"}`),
+    (`{"color":{"only":"blue"},"subject"`, `{"subject"`),
+    (
+      `"id":1,"sign":{"color":{"only":"blue"}`,
+      `"id":1,"sign":{"color":{"either":["blue","green"]}`,
+    ),
+    (`"id":0,"sign":{}`, `"id":0,"sign":{"color":{"only":"green"}}`),
+    (`"id":4`, `"id":5`),
+    // The figures don't fit the tower, the line or the day.
+    (`"mistakes":1`, `"mistakes":0`),
+    (`"directed":16`, `"directed":17`),
+    (`"arrived":18,"directed":16`, `"arrived":36,"directed":34`),
+    (`"streak":0`, `"streak":2`),
+    (`"streak":0`, `"streak":-9`),
+    (`"streak":0`, `"streek":0`),
+    (`"tuesday"`, `"monday"`),
+    (`"tuesday"`, `"wednesday"`),
+    (`"weekday":"tuesday"`, `"weekday":null`),
+    (`"streak":0`, `"streak":0,"ending":"weekend"`),
+    (`"streak":0`, `"streak":0,"ending":"complete"`),
+    (`"streak":0`, `"streak":0,"ending":"overflowed"`),
+    // A visitor is there twice, is left from Monday, or was sent wrong too often.
+    (`"id":17`, `"id":16`),
+    (`"id":17`, `"id":14`),
+    (`"times_misdirected":1`, `"times_misdirected":2`),
+    // The porter's office isn't there, or isn't for his caller's form.
+    (`"office_id":5`, `"office_id":9`),
+    (`"office_id":5`, `"office_id":2`),
+    (`"ghosts"`, `"geese"`),
+    // The memorandum is about something else.
+    (`"opened_on":3`, `"opened_on":2`),
+    (`"cheese"},"belonged_on"`, `"geese"},"belonged_on"`),
+    // Nobody would ever come, or the tower couldn't be drawn.
+    (`"has_clock":true`, `"has_clock":false`),
+    (`1100`, `9999999`),
+    (`6000`, `9999999`),
+    (`900`, `-150000`),
+    (`"architect":7`, `"architect":-7`),
+  )
+  expect tuesday.contains(was) and read_week(tuesday.replace(was, now)) is none
+}
+
+test "a save is refused if its night wasn't worked, or nobody would come in the morning" {
+  var week = monday_morning()
+  for _ in 0..14 { week.play(:send_right, 0) }
+  week.game.admit(0)
+  _ = week.game.send(0, week.game.directory.floor_of(week.game.lobby[0].form), 0)
+  expect read_week(week.written()) is none
+  week.game.work_night(0)
+  expect read_week(week.written()) == week
+  week.game.open_next_day()
+  expect read_week(week.written()) is none
+}
