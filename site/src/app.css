@@ -72,6 +72,11 @@ header button:hover { background: #fff2 }
   .today b { font-size: 1.1rem }
 }
 
+/* The day squeezes the title, which still has to have room for a waiting digit. */
+@media (700px <= width < 850px) {
+  header:has(.today), header:has(.today) .tallies { column-gap: 10px }
+}
+
 @media (width < 700px) {
   main { grid-template: "header header" auto "desk tower" minmax(0, 1fr) "lobby lobby" 108px / 42% 58%; min-height: 290px }
   header { gap: 8px; padding: 2px 2px 2px 10px }

@@ -5,6 +5,7 @@
   justify-content: center;
   gap: 28px;
   padding: 24px;
+  overflow-y: auto;
   background: repeating-linear-gradient(90deg, #5d2a2c 0 26px, #542527 0 52px);
   animation: unveil 0.6s;
 }
@@ -14,7 +15,7 @@
 .wall :global(#portrait) { width: 100%; height: 100% }
 
 .review {
-  align-self: center;
+  align-self: safe center;
   display: grid;
   gap: 12px;
   padding: 22px;
@@ -37,8 +38,7 @@ dd { margin: 0; font: 700 1.2rem var(--font-heading); text-align: end }
 }
 
 @media (width < 700px) {
-  .gallery { gap: 10px; padding: 10px; overflow-y: auto }
-  .review { align-self: safe center }
+  .gallery { gap: 10px; padding: 10px }
 }
 
 @media (width < 560px) or ((width < 700px) and (height >= 480px)) {
@@ -47,7 +47,8 @@ dd { margin: 0; font: 700 1.2rem var(--font-heading); text-align: end }
 
 @media (width < 700px) or (height < 560px) {
   .review { grid-template-columns: 1fr 1fr; gap: 6px; padding: 10px 12px }
-  .review > :not(button) { grid-column: 1 / -1 }
+  .review > :global(:not(button)) { grid-column: 1 / -1 }
+  button { padding-inline: 6px }
   h2 { font-size: 1.25rem }
   .critique, dd { font-size: 0.95rem }
   dl div { padding: 2px 0 }

@@ -5,8 +5,8 @@ import ./saved_week { SavedWeek, read_week }
 const drawer = "week"
 
 table Trouble | words: Str {
-  damaged     | "Your saved week couldn't be brought back, so we've begun afresh."
-  unsaved     | "Your week couldn't be saved. A reload would lose your latest work."
+  damaged     | "Your saved week couldn't be brought back."
+  unsaved     | "Your week couldn't be saved, so don't reload."
 }
 
 var text_on_opening = Storage.get(:local, drawer)

@@ -6,7 +6,8 @@ import ./directory { Directory }
 import ./forms { all_forms }
 import ./game { Game }
 import ./planning { propose_sign }
-import ./player { give_up, open_tower, send_right, send_wrong }
+import ./player { figures, give_up, open_tower, send_right, send_wrong }
+import ./saved_week { monday_morning, play }
 import ./signs { all_signs }
 
 const longest_sign = "Yellow forms stamped Approved about umbrellas or the moon"
@@ -200,5 +201,132 @@ test "in any window, an office with one case says once that it works by mail" wi
     plates = tab.texts(css(".plate")).map(words => words.lower_ascii())
     plates.map(words => words.split_text("by mail only").size - 1) == [1, 1, 0, 0, 0, 0]
       and not tab.overflows_horizontally(css(".plate, .lettering"))
+  }) == []
+}
+
+// The smallest window of each layout, and two phones. A week's screens are slow to measure.
+const tight_windows = [
+  (320, 200), (320, 568), (439, 480), (440, 480), (560, 290), (560, 340), (640, 290), (699, 290),
+  (560, 480), (700, 340), (700, 560), (700, 620), (844, 390), (850, 340), (1050, 340), (1050, 560),
+  (1280, 800),
+]
+
+fn tight_windows_that_fail(tab: BrowserTab, is_fine: fn() -> Bool) -> List<Text> {
+  var windows = List<Text>()
+  for (width, height) in tight_windows {
+    tab.resize(width, height)
+    if not is_fine() { windows.push("{width}x{height}") }
+  }
+
+  windows
+}
+
+// Whether each of these can be scrolled wholly into its frame, as it is when it takes the focus.
+fn can_be_reached(tab: BrowserTab, targets: [Text], frame: Str) -> Bool {
+  for target in targets {
+    tab.focus(target)
+    box = tab.bounding_box(target)
+
+    // A frame scrolls by whole pixels.
+    core = BoundingBox { ..box, y: box.y + 1.0, height: box.height - 2.0 }
+    if not is_inside(core, tab.bounding_box(css(frame))) { return false }
+  }
+
+  not tab.overflows_horizontally(css("html, header, {frame}"))
+}
+
+test "the tightest windows have room for a week's opening, and for the news of a damaged save"
+    with test_tabs {
+  set_time_limit(240s)
+  tab = open_tab("/")
+  tab.store(:local, "week", "damaged")
+  tab.reload()
+  tab.click("Work a week")
+  wait(1s)
+  expect tight_windows_that_fail(tab, () => {
+    tab.scroll_by(css(".tray"), 0, 500)
+    wait(500ms)
+    are_in_view(tab, ".notice, .choices label", ".tray")
+      and are_in_view(tab, "hgroup, .floor", "#tower")
+      and are_in_view(tab, "header, #tower, .tray, .paper, .lobby", "main")
+      and not tab.overflows_horizontally(css("html, header, .tray"))
+  }) == []
+}
+
+// The save of a week at the night after this many days, whose porter has just built an office with
+// one case.
+fn night_with_new_mail_office(days: Int) -> Text {
+  for luck in 0..1000 {
+    var week = monday_morning()
+    for mistake in 0..6 { play(edit week, :send_wrong, luck + mistake) }
+    for turn in 0..2 * days - 1 { play(edit week, :finish_day, luck + turn) }
+    directory = week.game.directory
+    if week.game.latest_callers().any(caller => {
+      directory.cases(directory.floor_with_id(caller.office_id) else 0).size == 1
+    }) {
+      return week.written()
+    }
+  }
+
+  panic("the porter never builds an office with one case")
+}
+
+fn open_saved(save: Str) -> BrowserTab {
+  tab = open_tab("/")
+  tab.store(:local, "week", save)
+  tab.reload()
+  wait(1s)
+  tab
+}
+
+test "in the tightest windows, the report can be read to its end and left, and covers no sign"
+    with test_tabs {
+  set_time_limit(240s)
+  tab = open_saved(night_with_new_mail_office(3))
+  expect tight_windows_that_fail(tab, () => {
+    can_be_reached(tab, [css(".report h2"), "Open on Thursday"], ".report")
+      and are_in_view(tab, ".report li:last-child, .report button", ".report")
+      and are_in_view(tab, "header, #tower, .report", "main")
+      and are_in_view(tab, "h1, .today, .tallies, .controls", "header")
+  }) == []
+}
+
+test "in the tightest windows, Friday's figures and marks can be read, and no sign is cut off"
+    with test_tabs {
+  set_time_limit(240s)
+  tab = open_saved(night_with_new_mail_office(4))
+  tab.click("Open on Friday")
+  tab.press("1")
+  wait(1s)
+  expect figures(tab) == "Friday, 35 to go, 90, 21, 3/10"
+  expect tight_windows_that_fail(tab, () => {
+    marked = tab.texts(css(".plate:has(.new)"))
+    plates = tab.bounding_boxes(css(".plate"))
+    lettering = tab.bounding_boxes(css(".lettering"))
+    tab.texts(css(".new")) == ["New", "New", "New"]
+      and marked.any(words => words.lower_ascii().contains("by mail only"))
+      and List.filled_by(21, row => is_inside(lettering[row], plates[row])).all(fits => fits)
+      and are_in_view(tab, ".typed, .today, .tallies, .controls", "header")
+      and are_in_view(tab, ".typed > *", ".typed")
+      and not tab.overflows_horizontally(css("html, header, .plate, .lettering"))
+  }) == []
+}
+
+test "in the tightest windows, a week's longest review can be read to its end" with test_tabs {
+  set_time_limit(240s)
+  var week = monday_morning()
+  for luck in 0..8 { play(edit week, :finish_day, luck) }
+  for luck in 0..34 { play(edit week, :send_right, luck) }
+  play(edit week, :admit, 0)
+  tab = open_saved(week.written())
+  tab.store(:local, "personnel", `{"most_directed":100,"best_week":{"directed":125,"mistakes":0}}`)
+  tab.set_storage_full(true)
+  tab.click("Back to work")
+  send_right(tab)
+  wait(3s)
+  expect tab.count(css(".best")) == 2 and tab.count(css(".notice")) == 1
+  expect tight_windows_that_fail(tab, () => {
+    can_be_reached(tab, [css(".review h2"), "Start a new week", "Save the portrait"], ".gallery")
+      and not tab.overflows_horizontally(css(".review, .review button"))
   }) == []
 }

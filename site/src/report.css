@@ -1,10 +1,11 @@
 .report {
   grid-area: desk / desk / lobby / desk;
+  align-self: start;
   z-index: 3;
   display: flex;
   flex-direction: column;
   gap: 10px;
-  min-height: 0;
+  max-height: calc(100% - 32px);
   margin: 16px 16px 16px 20px;
   padding: 12px 14px;
   overflow: hidden auto;
@@ -12,6 +13,7 @@
   background: var(--paper);
   box-shadow: 3px 3px 0 #2b283333;
   font: 0.95rem / 1.28 var(--font-heading);
+  scroll-padding: 6px;
   scrollbar-width: thin;
 }
 
@@ -23,12 +25,12 @@ button { flex: none; font-family: var(--font-sans) }
 .drying { opacity: 0.4 }
 
 @media (width < 700px) or (height < 620px) {
-  .report { gap: 2px; margin: 6px; padding: 4px 8px 6px; border-top-width: 3px; font-size: 0.8rem; line-height: 1.2 }
+  .report { gap: 2px; max-height: calc(100% - 12px); margin: 6px; padding: 4px 8px 6px; border-top-width: 3px; font-size: 0.8rem; line-height: 1.2 }
   h2 { font-size: 0.75rem }
   li { padding: 0.3em 0 }
 }
 
 /* It's as tall as the desk and the lobby together, so that no floor moves. */
 @media (width < 560px) or ((width < 700px) and (height >= 480px)) {
-  .report { height: 272px; margin: 0 }
+  .report { height: 272px; max-height: none; margin: 0 }
 }

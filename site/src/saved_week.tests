@@ -1,4 +1,4 @@
-fn monday_morning() -> SavedWeek {
+pub fn monday_morning() -> SavedWeek {
   var game = Game()
   game.choose_week(true)
   for luck in 0..3 { game.admit(luck) }
@@ -13,29 +13,33 @@ fn monday_morning() -> SavedWeek {
   }
 }
 
-type Move = admit | send_right | send_wrong | finish_day
+pub type Move = admit | send_right | send_wrong | finish_day
 
 // At night, any move opens the next day.
-fn SavedWeek.play(edit self, move: Move, luck: Int) {
-  if @game.ending is not none { return }
-  if @game.is_night() {
-    @game.open_next_day()
-    for visitor in 0..3 { @game.admit(luck +% visitor) }
+pub fn play(edit week: SavedWeek, move: Move, luck: Int) {
+  if week.game.ending is not none { return }
+  if week.game.is_night() {
+    week.game.open_next_day()
+    for visitor in 0..3 { week.game.admit(luck +% visitor) }
     return
   }
 
-  if move == :admit or @game.lobby.is_empty() { @game.admit(luck) }
-  floor = @game.directory.floor_of(@game.lobby[0].form)
+  if move == :admit or week.game.lobby.is_empty() { week.game.admit(luck) }
+  floor = week.game.directory.floor_of(week.game.lobby[0].form)
   match move {
     :admit => {}
-    :send_right => _ = @game.send(0, floor, luck)
-    :send_wrong => if @game.send(0, floor + 1, luck) is :wrong(mistake) { @memorandum = mistake }
-    :finish_day => while @game.to_go() != 0 { @play(:send_right, luck +% @game.directed) }
+    :send_right => _ = week.game.send(0, floor, luck)
+    :send_wrong => if week.game.send(0, floor + 1, luck) is :wrong(mistake) {
+      week.memorandum = mistake
+    }
+    :finish_day => while week.game.to_go() != 0 {
+      play(edit week, :send_right, luck +% week.game.directed)
+    }
   }
 
-  if @game.is_night() {
-    @game.work_night(luck)
-    @memorandum = none
+  if week.game.is_night() {
+    week.game.work_night(luck)
+    week.memorandum = none
   }
 }
 
@@ -44,7 +48,7 @@ test "any week can be played, and is read back at every step" (moves: List<(Move
   var week = monday_morning()
   for (move, luck) in moves {
     if week.game.ending is not none { break }
-    week.play(move, luck)
+    play(edit week, move, luck)
     expect read_week(week.written()) == (if week.game.has_begun() { some(week) } else { none })
   }
 }
@@ -125,7 +129,7 @@ test "a save that breaks any one rule is refused" {
 
 test "a save is refused if its night wasn't worked, or nobody would come in the morning" {
   var week = monday_morning()
-  for _ in 0..14 { week.play(:send_right, 0) }
+  for _ in 0..14 { play(edit week, :send_right, 0) }
   week.game.admit(0)
   _ = week.game.send(0, week.game.directory.floor_of(week.game.lobby[0].form), 0)
   expect read_week(week.written()) is none
