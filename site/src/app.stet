@@ -7,6 +7,7 @@ import ./day
 import ./desk { Desk }
 import ./dice { Dice, FairDice }
 import ./directory { Directory }
+import ./filing
 import ./game { Game, lobby_capacity }
 import ./keys
 import ./lobby { Lobby }
@@ -32,6 +33,9 @@ claim never uses Game.open_next_day except [Report]
 // A fresh game or directory is made only as the page loads, or for a new day.
 claim never uses Game.new except [day.game_on_loading, day.start_over]
 claim never uses Directory.new except [Game.new]
+
+// A saved week is discarded only by starting over, or if it couldn't be read.
+claim never uses filing.discard except [day.start_over, filing.discard_if_damaged]
 
 // A tower is thrown away only from the two screens that offer a new day.
 claim never uses day.start_over except [TeaBreak, Closing]

@@ -86,6 +86,8 @@ test "no night follows Friday, and a week without the clock sets no record" {
   expect tab.texts(css(".review dd")) == ["125", "1", "12", "Undersecretary for Upstairs"]
   expect tab.texts(css(".inscription")) == ["Friday · 16 floors · 125 visitors directed"]
   expect porters_captions(tab).size == 12 and tab.count(css(".best")) == 0
+
+  // The first office to be added is always a Bureau, and that one was the player's.
   expect not porters_captions(tab).any(caption => caption.contains("Bureau of"))
 
   tab.click("Start a new week")
@@ -120,4 +122,9 @@ test "the porter stops at 96 floors, and leaves no report" {
   expect tab.texts(css(".inscription")) == ["Monday · 96 floors · 15 visitors directed"]
   expect tab.texts(css(".review dd"))[..3] == ["15", "92", "1"] and porters_captions(tab).size == 1
   expect tab.texts(css(".best")) == ["Your best week against the clock: 15 directed, 92 mistakes"]
+
+  // This is the largest save that there can be.
+  portrait = tab.screen()
+  tab.reload()
+  expect tab.screen() == portrait
 }

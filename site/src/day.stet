@@ -69,6 +69,11 @@ tested claim if @half_typed is some(typed) {
   @at_desk?.id == typed.visitor_id and not @is_paused and not @is_over
 }
 
+// From a week's first send, nothing happens in it that isn't saved.
+tested claim if @is_week and @has_begun {
+  filing.latest?.game == @game and filing.latest?.memorandum == @last_mistake
+}
+
 // A claim can't name a var's first value, so the one in app.stet names this.
 fn game_on_loading() -> Game { filing.reopened?.game else opening_game() }
 

@@ -14,6 +14,9 @@ var text_on_opening = Storage.get(:local, drawer)
 // The week that was there when the page opened.
 pub var reopened: SavedWeek? = if @text_on_opening is some(text) { read_week(text) } else { none }
 
+// The week that this tab last read or tried to save, which a claim in day.stet watches.
+pub var latest: SavedWeek? = @reopened
+
 var trouble: Trouble? = if @text_on_opening is not none and @reopened is none {
   :damaged
 } else {
@@ -29,6 +32,7 @@ pub fn save(week: SavedWeek) {
   // No week that was really played is refused when it's read back.
   tested claim week.is_sound()
 
+  @latest = week
   @trouble = if Storage.set(:local, drawer, week.written()) { none } else { :unsaved }
 }
 

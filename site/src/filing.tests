@@ -1,4 +1,5 @@
 import test_tabs { BrowserTab, becomes_true, css, open_tab, role, wait }
+import ./saved_week { tuesday }
 import ./player {
   direct, figures, finish_day, give_up, leave_report, open_week, send_right, send_wrong, work_days,
 }
@@ -190,4 +191,28 @@ test "while saving fails, each screen says so and play goes on" {
 
   reload_and_resume(tab)
   expect figures(tab) == "Tuesday, 20 to go, 15, 7, 3/10" and tab.count(css(".notice")) == 0
+}
+
+test "a save with an absurd number in it is refused, or else can be played on" {
+  set_time_limit(120s)
+  tab = open_tab("/")
+  for field in [`"time_open":900`, `"looks":1`, `"architect":7`, `"arrived":18`, `"office_id":5`] {
+    for number in ["9007199254740991", "-9007199254740991", "9223372036854775807"] {
+      tab.store(:local, "week", tuesday.replace(field, "{field.cut(':').0}:{number}"))
+      tab.reload()
+      if tab.is_visible(Trouble.damaged.words) { continue }
+      tab.click("Back to work")
+      wait(8s)
+      send_right(tab)
+      expect figures(tab) == "Tuesday, 18 to go, 17, 7, 2/10"
+    }
+  }
+}
+
+test "random use of a saved week breaks nothing" {
+  set_time_limit(120s)
+  tab = open_tab("/")
+  tab.store(:local, "week", tuesday)
+  tab.reload()
+  tab.run_random_steps(40)
 }

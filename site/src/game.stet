@@ -126,9 +126,19 @@ pub fn Game.to_go(self) -> Int? {
   (try @weekday).visitors_by_evening() - @directed
 }
 
-pub fn Game.is_night(self) -> Bool { @ending is none and @to_go() == 0 }
+pub fn Game.is_night(self) -> Bool {
+  claim if result {
+    @lobby.is_empty() and @weekday != :friday and not @expects_more()
+  }
+
+  @ending is none and @to_go() == 0
+}
 
 pub fn Game.expects_more(self) -> Bool {
+  // A day that isn't finished is never left with nobody to send and nobody to come.
+  claim result or @ending is not none or @to_go() == 0 or not @lobby.is_empty()
+  claim if @weekday is none { result == (@ending is none) }
+
   @ending is none and @weekday?.visitors_by_evening() != @arrived
 }
 
@@ -242,6 +252,9 @@ pub fn Game.work_night(edit self, luck: Int) {
   // A night is worked to its end, and never twice.
   claim not @awaits_porter() and @weekday == old @weekday
   claim if not old @awaits_porter() { identical(self, old self) }
+  claim if old @is_night() and @weekday is some(today) {
+    @ending == :complete or @late_callers.size == 3 * (Int(today) + 1)
+  }
 
   var dice = random.new(luck)
   while @awaits_porter() {

@@ -54,7 +54,7 @@ test "any week can be played, and is read back at every step" (moves: List<(Move
 }
 
 // A Tuesday with two visitors waiting, written out so that it also stands for older saves.
-const tuesday = `
+pub const tuesday = `
   {"game":{"directory":{"offices":[
     {"id":0,"sign":{}},
     {"id":3,"sign":{"color":{"only":"pink"}}},
