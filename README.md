@@ -92,18 +92,20 @@ a save works, and play goes on.
 
 **An open question.** A reload must never undo a mistake or repeat a night, and yet it brings a week
 back as last saved. Those clash while saving fails. The last good save is kept, since the other
-choice is to lose the whole week, and the notice warns that a reload would lose the latest work.
+choice is to lose the whole week, and the notice warns against reloading.
 
 ## The rules, and how they're kept
 
-These are proved, in signs.stet, directory.stet, game.stet and typing.stet:
+These are proved, in signs.stet, directory.stet, game.stet, typing.stet, personnel.stet and
+saved_week.stet:
 
 - The directory begins with geese on three, other blue forms on two, and the rest on one.
 - Every possible form belongs to exactly one floor, the highest whose sign fits it. A sign fits when
   it names each part of the form, or names nothing of that kind.
 - A visitor is judged right exactly when they're sent to their form's floor in the directory as it
   is at that moment.
-- Every mistake builds exactly one office, and no other step of a game changes its directory.
+- Every mistake, yours or the porter's, builds exactly one office, and no other step of a game
+  changes its directory. No office is ever lost or has its sign changed.
 - The new office takes the mishandled form. All of its cases come from that form's old office, which
   keeps at least one. No other office gains or loses a case.
 - Only a visitor who is sent right leaves the lobby. A newcomer, or someone who is sent wrong, joins
@@ -112,8 +114,17 @@ These are proved, in signs.stet, directory.stet, game.stet and typing.stet:
 - No two waiting visitors share an id, and nor do two offices.
 - The record that a memorandum is written from has the mishandled form, the floor that it belonged
   on, the new office and its floor, and how many visitors' forms now go by mail.
-- The lobby has overflowed exactly when it holds more than its capacity. The other ending comes
-  exactly when every form has its own office.
+- The lobby has overflowed exactly when it holds more than its capacity. The ministry is complete
+  exactly when every form has its own office, and the weekend comes exactly when Friday is finished.
+- No more than a weekday's visitors come, and the day is finished exactly when all of them have come
+  and none is still waiting. The next day opens only after that, with no streak.
+- Each night but Friday's has three late callers, unless they complete the ministry first, and is
+  never worked twice. Their forms didn't go by mail. They don't join the lobby, or count as directed
+  or as your mistakes.
+- Of two weeks, the one that's kept as best has the most directed, and then the fewest mistakes.
+  Which weeks are noted is only tested.
+- A save that passes the page's checks is read back exactly as it was written. Any game that's read
+  keeps the rules on a Game's and a Directory's type, which are checked as it's read.
 - A first digit waits exactly when it begins a two-digit floor of the tower. Digits are never read
   as a floor that they don't spell, or that isn't there. Each floor's digits are read as that floor,
   unless it has only one and that waits. Enter, and what the page does with a digit, are only
@@ -122,19 +133,22 @@ These are proved, in signs.stet, directory.stet, game.stet and typing.stet:
 These are checked or proved of every handler and task on the page, by claims in app.stet and
 day.stet:
 
-- An office is built only by sending a visitor. That's done only by the code for a drop, for the
-  tower's floors, or for the keys.
-- A fresh game or directory is made only by the code for loading the page, or for starting a new
-  day. Only the tea break and the closing screen can start one.
-- The tea break starts one only after a yes, or after finding that the day hasn't begun. That a day
-  begins with the first visitor sent, and that only "Demolish it" says yes, are only tested.
+- An office is built only by sending a visitor, or by the night that follows a send. Sending is done
+  only by the code for a drop, for the tower's floors, or for the keys.
+- Only the porter's report opens the next day.
+- A fresh game or directory is made only by the code for loading the page, or for starting over.
+  Only the tea break and the closing screen can start over.
+- The tea break does that only after a yes, or after finding that the day or week hasn't begun. That
+  one begins with the first visitor sent, and that only "Demolish it" says yes, are only tested.
+- A saved week is discarded only by the code for starting over, or for a damaged save.
 - The clock never sends anyone, or starts a new day.
 
 Those claims are about calls. They wouldn't notice day.stet putting back a copy of an earlier game,
 so a tested claim there checks, after each event of every page test, that the directory agrees with
 the latest memorandum. A copy with the same directory would get past that too, and is left to the
 tests of the day's figures. That a visitor who is sent is in the line, on a day that hasn't ended,
-is checked on every call.
+is checked on every call. So is that a week is chosen before anyone is sent, and that a day is opened
+only after its night.
 
 These are only tested:
 
@@ -144,6 +158,15 @@ These are only tested:
   windows, from 320 pixels wide, down to the shortest row.
 - There's room for the opening directory, the form, the lobby and the portrait, in 132 windows from
   320 by 200 up. In the smallest of them the page scrolls.
+- A week's header, choices, report, marks, notices and review fit, or can be scrolled to, in the 17
+  tightest windows. An office is marked as by mail in all 132.
+- The days bring 15 to 35 visitors, and the ministry is complete at 96 floors.
+- The report and the "New" marks agree with the directory, and the report ignores its first second.
+- After each event of every page test, a week that has begun is the one that was last handed over to
+  be saved, and every save passes the checks for reading it back. So do generated weeks, at every
+  step. Reloads are tried by day, at night, in the morning, at the portrait and in two tabs.
+- A save is refused if it's cut short anywhere, or altered in any of 30 ways that break a rule. One
+  that's altered into another week that keeps the rules is believed.
 - A step of the game doesn't panic. The proofs are about calls that return.
 - The capacity of ten, the pace, and the choice of new signs and names.
 - A typed number sends one visitor at most: the one who was at the desk when it was begun, to the
@@ -168,13 +191,14 @@ All of it is in site/src.
 
 | Part | Files |
 |-|-|
-| Rules, with no vars or views | forms, signs, directory, planning, game, pace, typing |
-| State and input | day, dice, carrying, keys, personnel |
-| Screens, words and noises | app, tower, lobby, desk, memo, tea_break, closing, remarks, sounds |
+| Rules, with no vars or views | forms, signs, directory, planning, calendar, game, pace, typing, saved_week |
+| State and input | day, dice, carrying, keys, personnel, filing |
+| Screens, words and noises | app, tower, lobby, desk, memo, report, tea_break, closing, remarks, sounds |
 | Drawings | art/ |
 
 It uses Stet's look, icons, dialog, shortcuts and zoomable. It leaves out extra/sortable, since a
 visitor is dropped on a target and not put in order in a list; extra/data_table, since the
-directory's rows are the tower's floors and their order is the rule; and toasts, since a memorandum
-or a waiting digit has to stay, and a toast would cover the lobby. Typed floors aren't shortcuts,
-since a digit has to be shown while it waits, with no time limit.
+directory's rows are the tower's floors and their order is the rule; and toasts, since a memorandum,
+a waiting digit or a notice about saving has to stay, and a toast would cover the lobby. The
+porter's report isn't a dialog, which would cover the signs that it's about. Typed floors aren't
+shortcuts, since a digit has to be shown while it waits, with no time limit.
