@@ -118,9 +118,9 @@ saved_week.stet:
   exactly when every form has its own office, and the weekend comes exactly when Friday is finished.
 - No more than a weekday's visitors come, and the day is finished exactly when all of them have come
   and none is still waiting. The next day opens only after that, with no streak.
-- Each night but Friday's has three late callers, unless they complete the ministry first, and is
-  never worked twice. Their forms didn't go by mail. They don't join the lobby, or count as directed
-  or as your mistakes.
+- No night follows Friday. Any other has three late callers, unless they complete the ministry
+  first, and is never worked twice. Their forms didn't go by mail. They don't join the lobby, or
+  count as directed or as your mistakes. That the page calls the porter in is only tested.
 - Of two weeks, the one that's kept as best has the most directed, and then the fewest mistakes.
   Which weeks are noted is only tested.
 - A save that passes the page's checks is read back exactly as it was written. Any game that's read
