@@ -66,12 +66,20 @@ have moved, but the numbering goes on.
 
 **The night porter.** After each day but Friday he misdirects three late callers, whose forms are
 drawn like visitors'. Each builds an office by the usual rules, in the directory that the one before
-left. They never join the lobby, and count neither as directed nor as your mistakes. His report
-gives each form, its office's name and sign, and the floor where that office stands once all three
-are built. It takes the place of the desk and the lobby, so the directory can be read beside it. It
-stays until you press "Open on Tuesday", and so on, which does nothing in its first second.
-Meanwhile nobody arrives or can be sent, and the game's keys do nothing. The three offices are marked
-"New" from then until the next night.
+left. They stay out of the lobby that night, and his mistakes aren't yours. His report gives each
+form, its office's name and sign, and the floor where that office stands once all three are built.
+It takes the place of the desk and the lobby, so the directory can be read beside it. It stays until
+you press "Open on Tuesday", and so on, which does nothing in its first second. Meanwhile nobody
+arrives or can be sent, and the game's keys do nothing. The three offices are marked "New" from then
+until the next night.
+
+**The morning.** On Tuesday to Friday, with the clock or without it, the three who are waiting are
+last night's callers. They stand in the report's order and hold the forms that it gave, even if two
+are the same. They are three of that day's visitors, and from then on are like anyone else. No caller
+comes back twice, and those who come later in the day are drawn as usual. If the night left a
+caller's form going by mail, they come back in their place with another, and the morning's
+memorandum says so. A reload, at the report or in the morning, never changes who is waiting, their
+forms or their order.
 
 **The end.** The week ends with an overflow, with Friday's last visitor, or at 96 floors. If that's
 at night, the porter stops and leaves no report. The portrait names the last day worked and marks
@@ -87,12 +95,17 @@ from the portrait, discards it. Tabs don't follow each other: the later save win
 single day in another tab leaves it alone.
 
 If a saved week is damaged, or breaks a rule of the ministry, the page says so, discards it and
-begins afresh, keeping the best scores and the mute button. If saving fails, the page says so until
-a save works, and play goes on.
+begins afresh, keeping the best scores and the mute button. While saving fails, play goes on and the
+last good save is kept. A reload would go back to that, so the page warns you not to reload until a
+save works.
 
-**An open question.** A reload must never undo a mistake or repeat a night, and yet it brings a week
-back as last saved. Those clash while saving fails. The last good save is kept, since the other
-choice is to lose the whole week, and the notice warns against reloading.
+A week that was saved before callers came back still opens. If it was saved during a day, its line is
+as it was, and if at a report, the callers come back next morning.
+
+**An open question.** A caller is meant to come back with the form that the report gave, but the
+porter can leave that form with an office to itself. Sending it wrong could then build no office
+with a proper share, which SPEC.md requires. So the rule about mail wins, and that caller holds
+another form. Should the porter avoid such forms where he can?
 
 ## The rules, and how they're kept
 
