@@ -17,7 +17,7 @@ const tick = 100ms
 
 pub var game = game_on_loading()
 
-// This seeds the look of the day's new floors.
+// This seeds the look of the day's new floors, and the callers who come back each morning.
 pub var architect = filing.reopened?.architect else Dice.roll()
 
 pub var last_trip: Trip? = none
@@ -79,12 +79,8 @@ fn game_on_loading() -> Game { filing.reopened?.game else opening_game() }
 
 fn opening_game() -> Game {
   var opening = Game()
-  admit_early_birds(edit opening)
+  for _ in 0..early_birds { opening.admit(Dice.roll()) }
   opening
-}
-
-fn admit_early_birds(edit morning: Game) {
-  for _ in 0..early_birds { morning.admit(Dice.roll()) }
 }
 
 pub fn set_clock(is_on: Bool) { @has_clock = is_on }
@@ -143,10 +139,12 @@ fn hand_over_to_porter() {
 }
 
 pub fn open_next_day() {
+  // The morning's luck is saved with the report, so a reload can't change who is waiting.
+  claim never uses Dice
+
   if not @is_night { return }
 
-  @game.open_next_day()
-  admit_early_birds(edit @game)
+  @game.open_next_day(@architect)
   keep_records()
 }
 

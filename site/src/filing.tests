@@ -1,7 +1,8 @@
 import test_tabs { BrowserTab, becomes_true, css, open_tab, role, wait }
 import ./saved_week { tuesday }
 import ./player {
-  direct, figures, finish_day, give_up, leave_report, open_week, send_right, send_wrong, work_days,
+  direct, figures, finish_day, give_up, leave_report, open_week, reload_and_resume, send_right,
+  send_wrong, work_days,
 }
 
 with test_tabs
@@ -9,12 +10,6 @@ with test_tabs
 // The page's words, and the look of its top floor.
 fn appearance(tab: BrowserTab) -> Text {
   "{tab.screen()} {tab.attribute(css(".top .drawing > g"), "transform") else ""}"
-}
-
-fn reload_and_resume(tab: BrowserTab) {
-  tab.reload()
-  wait(1m)
-  tab.click("Back to work")
 }
 
 test "a week comes back in a tea break, with its tower, line and memorandum" {

@@ -284,13 +284,34 @@ pub fn Game.latest_callers(self) -> List<LateCaller> {
   @late_callers.chunks(callers_a_night).last() else []
 }
 
-pub fn Game.open_next_day(edit self) {
+// Last night's callers are waiting when the day opens, as the first of its visitors.
+pub fn Game.open_next_day(edit self, luck: Int) {
   require @is_night() and not @awaits_porter()
   claim @weekday is some(today) and (old @weekday)?.next() == today and @to_go() == today.visitors
-  claim @streak == 0 and @lobby.is_empty() and @ending is none
+  claim @streak == 0 and @ending is none and @late_callers == old @late_callers
 
+  // They stand in the report's order, with the forms that it gave unless those now go by mail.
+  spec reported = (old self).latest_callers()
+  claim @lobby.size == 3 and reported.size == 3
+  claim every place, caller in reported {
+    @lobby[place].times_misdirected == 0
+      and (@lobby[place].form == caller.form) == @directory.can_divide(caller.form)
+  }
+
+  // Each morning has its own three of the week's callers, so none comes back twice.
+  claim if @weekday is some(today) {
+    reported == @late_callers[3 * (Int(today) - 1)..3 * Int(today)]
+  }
+
+  @lobby = List.filled_by(callers_a_night, place => {
+    id = @arrived + place
+    Visitor { id, form: @latest_callers()[place].form, looks: luck +% id }
+  })
+
+  @arrived += callers_a_night
   @weekday = @weekday?.next() else panic("no night follows Friday")
   @streak = 0
+  if not reissue_forms(edit @lobby, @directory, luck) { panic("the ministry isn't complete") }
 }
 
 // Nobody is replaced or moved, or has a form taken away that they could still use.

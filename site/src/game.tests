@@ -114,7 +114,7 @@ test "a faultless week has five days, four nights and a weekend" {
     days.push((game.directory.floors(), game.finish_day()))
     game.work_night(days.size)
     if not game.is_night() { break }
-    game.open_next_day()
+    game.open_next_day(0)
   }
 
   expect days == [(3, 15), (6, 20), (9, 25), (12, 30), (15, 35)]
@@ -145,6 +145,17 @@ test "the porter stops at 96 floors, whichever of his callers reaches that" {
   game.work_night(0)
   expect game.directory.floors() == min(floors + 3, 96) and game.weekday == :monday
   expect (game.ending == :complete) == (floors > 92) and game.is_night() == (floors == 92)
+}
+
+test "with only two forms left, three callers still come back, and a mistake builds the last office" {
+  var game = monday_morning()
+  while game.directory.floors() < 92 { _ = game.misdirect(0, game.mistakes) }
+  _ = game.finish_day()
+  game.work_night(0)
+  game.open_next_day(0)
+  expect (game.lobby.size, game.to_go(), game.directory.floors()) == (3, 20, 95)
+  _ = game.misdirect(0, 0)
+  expect game.ending == :complete
 }
 
 test "a late caller's office is found where it stands, even once the next has moved it" {

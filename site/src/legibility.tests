@@ -6,7 +6,7 @@ import ./directory { Directory }
 import ./forms { all_forms }
 import ./game { Game }
 import ./planning { propose_sign }
-import ./player { figures, give_up, open_tower, send_right, send_wrong }
+import ./player { figures, give_up, open_saved, open_tower, send_right, send_wrong }
 import ./saved_week { monday_morning, play }
 import ./signs { all_signs }
 
@@ -269,14 +269,6 @@ fn night_with_new_mail_office(days: Int) -> Text {
   }
 
   panic("the porter never builds an office with one case")
-}
-
-fn open_saved(save: Str) -> BrowserTab {
-  tab = open_tab("/")
-  tab.store(:local, "week", save)
-  tab.reload()
-  wait(1s)
-  tab
 }
 
 test "in the tightest windows, the report can be read to its end and left, and covers no sign"

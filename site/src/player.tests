@@ -14,6 +14,11 @@ pub fn seems_to_fit(sign: Str, form: [Text]) -> Bool {
   })
 }
 
+// The color, stamp and subject in words such as "a blue form stamped Void about the moon".
+pub fn parts_of(form: Str) -> List<Text> {
+  kinds.flat_map(kind => kind.filter(word => form.lower_ascii().contains(word)))
+}
+
 // Reads down the directory for the first sign that fits the form on the desk.
 pub fn right_floor(tab: BrowserTab) -> Int {
   form = tab.texts(css(".paper dd")).map(word => word.lower_ascii())
@@ -71,6 +76,20 @@ pub fn open_week(has_clock: Bool = true) -> BrowserTab {
   tab.click("Work a week")
   if not has_clock { tab.click("Play without the clock") }
   tab
+}
+
+pub fn open_saved(save: Str) -> BrowserTab {
+  tab = open_tab("/")
+  tab.store(:local, "week", save)
+  tab.reload()
+  wait(1s)
+  tab
+}
+
+pub fn reload_and_resume(tab: BrowserTab) {
+  tab.reload()
+  wait(1m)
+  tab.click("Back to work")
 }
 
 // The day and the number to go, and then the tallies.

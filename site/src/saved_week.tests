@@ -18,11 +18,7 @@ pub type Move = admit | send_right | send_wrong | finish_day
 // At night, any move opens the next day.
 pub fn play(edit week: SavedWeek, move: Move, luck: Int) {
   if week.game.ending is not none { return }
-  if week.game.is_night() {
-    week.game.open_next_day()
-    for visitor in 0..3 { week.game.admit(luck +% visitor) }
-    return
-  }
+  if week.game.is_night() { return week.game.open_next_day(luck) }
 
   if move == :admit or week.game.lobby.is_empty() { week.game.admit(luck) }
   floor = week.game.directory.floor_of(week.game.lobby[0].form)
@@ -135,6 +131,9 @@ test "a save is refused if its night wasn't worked, or nobody would come in the 
   expect read_week(week.written()) is none
   week.game.work_night(0)
   expect read_week(week.written()) == week
-  week.game.open_next_day()
-  expect read_week(week.written()) is none
+
+  // A day opens with its callers waiting, so a morning without them has to be written by hand.
+  deserted =
+    week.written().replace(`"streak":15,"weekday":"monday"`, `"streak":0,"weekday":"tuesday"`)
+  expect json.decode_strict<SavedWeek>(deserted).game.to_go() == 20 and read_week(deserted) is none
 }
