@@ -5,6 +5,7 @@ import ./dice { Dice }
 import ./directory { Directory }
 import ./forms { all_forms }
 import ./game { Game }
+import ./morning { monday_night }
 import ./planning { propose_sign }
 import ./player { figures, give_up, open_saved, open_tower, send_right, send_wrong }
 import ./saved_week { monday_morning, play }
@@ -281,6 +282,29 @@ test "in the tightest windows, the report can be read to its end and left, and c
       and are_in_view(tab, "header, #tower, .report", "main")
       and are_in_view(tab, "h1, .today, .tallies, .controls", "header")
   }) == []
+}
+
+test "on a phone, upright or sideways, Monday's report is whole in view and can be left"
+    with test_tabs {
+  tab = open_saved(monday_night)
+  (width, height) = each((320, 568), (844, 390))
+  tab.resize(width, height)
+  expect are_in_view(tab, ".report h2, .apology, .report li, .report button", ".report")
+  expect are_in_view(tab, "header, #tower, .report", "main")
+  tab.click("Open on Tuesday")
+  expect figures(tab) == "Tuesday, 20 to go, 15, 6, 3/10"
+}
+
+// Each limit is what the report needed when its opening took one line, at a layout's narrowest.
+test "the report's opening wraps, but makes it scroll in no window where it didn't" with test_tabs {
+  tab = open_saved(monday_night)
+  for (width, height, limit) in [
+    (320, 568, 223.0), (560, 400, 283.0), (700, 340, 238.0), (700, 620, 422.0), (1050, 620, 403.0),
+  ] {
+    tab.resize(width, height)
+    button = tab.bounding_box("Open on Tuesday")
+    expect button.y + button.height - tab.bounding_box(css(".report")).y <= limit + 0.5
+  }
 }
 
 test "in the tightest windows, Friday's figures and marks can be read, and no sign is cut off"

@@ -50,6 +50,8 @@ fn open_morning_after(night: Str) -> BrowserTab {
 test "the callers wait in the report's order, and are three of Tuesday's twenty" {
   set_time_limit(120s)
   tab = open_saved(monday_night)
+  expect tab.texts(css(".apology"))
+    == ["Three came late. I did my best, and told them to come back in the morning."]
   expect reported_forms(tab) == [pink, blue, green] and line(tab) == []
   leave_report(tab)
   for _ in 0..2 {

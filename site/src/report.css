@@ -4,10 +4,10 @@
   z-index: 3;
   display: flex;
   flex-direction: column;
-  gap: 10px;
+  gap: 6px;
   max-height: calc(100% - 32px);
   margin: 16px 16px 16px 20px;
-  padding: 12px 14px;
+  padding: 9px 14px;
   overflow: hidden auto;
   border-top: 6px solid var(--midnight);
   background: var(--paper);
@@ -20,14 +20,14 @@
 h2 { margin: 0; outline: 0; color: var(--midnight); font: 700 0.9rem var(--font-typed); text-transform: uppercase }
 .apology { margin: 0; color: #625b57; font-style: italic }
 ol { margin: 0; padding: 0; list-style: none }
-li { margin: 0; padding: 0.6em 0; border-top: 1px dotted }
+li { margin: 0; padding: 0.3em 0; border-top: 1px dotted }
 button { flex: none; font-family: var(--font-sans) }
 .drying { opacity: 0.4 }
 
 @media (width < 700px) or (height < 620px) {
-  .report { gap: 2px; max-height: calc(100% - 12px); margin: 6px; padding: 4px 8px 6px; border-top-width: 3px; font-size: 0.8rem; line-height: 1.2 }
+  .report { gap: 1px; max-height: calc(100% - 12px); margin: 6px; padding: 3px 8px 4px; border-top-width: 3px; font-size: 0.8rem; line-height: 1.2 }
   h2 { font-size: 0.75rem }
-  li { padding: 0.3em 0 }
+  li { padding: 0.15em 0 }
 }
 
 /* It's as tall as the desk and the lobby together, so that no floor moves. */

@@ -20,7 +20,9 @@ pub view Report() {
     <filing.Notice/>
     // The focus isn't put on the button, where an Enter that's still held would press it.
     <h2 tabindex="-1" autofocus>"{today.label} night: the porter's report"</h2>
-    <p class="apology">"Three came late. I did my best."</p>
+    <p class="apology">
+      "Three came late. I did my best, and told them to come back in the morning."
+    </p>
     <ol>
       for caller in day.game.latest_callers() { <Entry caller={caller}/> }
     </ol>
