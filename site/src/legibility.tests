@@ -5,7 +5,7 @@ import ./dice { Dice }
 import ./directory { Directory }
 import ./forms { all_forms }
 import ./game { Game }
-import ./morning { monday_night }
+import ./morning { monday_night, night_of_mail }
 import ./planning { propose_sign }
 import ./player { figures, give_up, open_saved, open_tower, send_right, send_wrong }
 import ./saved_week { monday_morning, play }
@@ -305,6 +305,20 @@ test "the report's opening wraps, but makes it scroll in no window where it didn
     button = tab.bounding_box("Open on Tuesday")
     expect button.y + button.height - tab.bounding_box(css(".report")).y <= limit + 0.5
   }
+}
+
+test "in the tightest windows, the morning's word about new forms can be read" with test_tabs {
+  set_time_limit(240s)
+  tab = open_saved(night_of_mail)
+  tab.click("Open on Tuesday")
+  wait(1s)
+  expect tight_windows_that_fail(tab, () => {
+    tab.scroll_by(css(".tray"), 0, 500)
+    wait(500ms)
+    tab.count(css(".memo .aside")) == 1
+      and are_in_view(tab, ".memo .aside", ".tray")
+      and are_in_view(tab, "header, #tower, .tray, .paper, .lobby", "main")
+  }) == []
 }
 
 test "in the tightest windows, Friday's figures and marks can be read, and no sign is cut off"

@@ -47,11 +47,19 @@ view Welcome() {
   </article>
 }
 
+// This shows until the day's first mistake, so the directory is still as the night left it.
 view Morning(today: Weekday) {
+  reissued = day.game.latest_callers().count(it => not day.game.directory.can_divide(it.form))
+
   <article class="memo">
     <h2>"Good morning"</h2>
     <p>"It's {today.label}, and we expect {today.visitors} visitors."</p>
     <p>"The night porter has been helping, so " <strong>"read the directory again."</strong></p>
+    if reissued > 0 {
+      <p class="aside">
+        "A form with its own office goes by mail, so {reissued.with_noun("caller has", "callers have")} a new one."
+      </p>
+    }
   </article>
 }
 

@@ -145,17 +145,19 @@ const yellow = "a yellow form stamped Void about ghosts"
 
 test "two callers with the same form both come" {
   tab = open_morning_after(night_of_twins)
-  expect line(tab) == [twin, twin, yellow]
+  expect line(tab) == [twin, twin, yellow] and tab.count(css(".memo .aside")) == 0
   expect_to_belong_on(tab, [5, 5, 2])
   expect figures(tab).starts_with("Tuesday, 17 to go, 18, 6,")
 }
 
 // The second twin's office takes nothing but their form.
-const night_of_mail = night_of_twins.replace(`{"either":["hats","moon"]}`, `{"only":"hats"}`)
+pub const night_of_mail = night_of_twins.replace(`{"either":["hats","moon"]}`, `{"only":"hats"}`)
 
 test "callers whose form goes by mail come with another, so a mistake still builds an office" {
   tab = open_morning_after(night_of_mail)
   expect line(tab).map(form => form == twin) == [false, false, false] and line(tab)[2] == yellow
+  expect tab.texts(css(".memo .aside"))
+    == ["A form with its own office goes by mail, so 2 callers have a new one."]
   send_wrong(tab)
   expect figures(tab) == "Tuesday, 20 to go, 15, 7, 3/10"
 }
