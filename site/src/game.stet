@@ -281,7 +281,10 @@ fn Game.misdirect_late_caller(edit self, form_luck: Int, sign_luck: Int) {
 
 // The callers of the latest night, in the order that they came.
 pub fn Game.latest_callers(self) -> List<LateCaller> {
-  @late_callers.chunks(callers_a_night).last() else []
+  if @late_callers.is_empty() { return [] }
+
+  earlier_nights = (@late_callers.size - 1) / callers_a_night
+  @late_callers[earlier_nights * callers_a_night..]
 }
 
 // Last night's callers are waiting when the day opens, as the first of its visitors.
