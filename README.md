@@ -105,7 +105,8 @@ as it was, and if at a report, the callers come back next morning.
 **An open question.** A caller is meant to come back with the form that the report gave, but the
 porter can leave that form with an office to itself. Sending it wrong could then build no office
 with a proper share, which SPEC.md requires. So the rule about mail wins, and that caller holds
-another form. Should the porter avoid such forms where he can?
+another form. In 200 simulated weeks with no mistakes, that was one caller in 24 on Tuesday, and two
+in five by Friday. Should the porter avoid such forms where he can?
 
 ## The rules, and how they're kept
 
@@ -132,8 +133,12 @@ saved_week.stet:
 - No more than a weekday's visitors come, and the day is finished exactly when all of them have come
   and none is still waiting. The next day opens only after that, with no streak.
 - No night follows Friday. Any other has three late callers, unless they complete the ministry
-  first, and is never worked twice. Their forms didn't go by mail. They don't join the lobby, or
-  count as directed or as your mistakes. That the page calls the porter in is only tested.
+  first, and is never worked twice. Their forms didn't go by mail when they called. The night adds
+  nobody to the lobby, and nothing to the directed or to your mistakes. That the page calls the
+  porter in is only tested.
+- The next day opens with just the last night's three callers waiting, in the order that they came,
+  and with all of its visitors still to go. Each holds the form that they called with, unless it now
+  goes by mail, and nobody holds one that does. No other night's callers come back that morning.
 - Of two weeks, the one that's kept as best has the most directed, and then the fewest mistakes.
   Which weeks are noted is only tested.
 - A save that passes the page's checks is read back exactly as it was written. Any game that's read
@@ -148,7 +153,7 @@ day.stet:
 
 - An office is built only by sending a visitor, or by the night that follows a send. Sending is done
   only by the code for a drop, for the tower's floors, or for the keys.
-- Only the porter's report opens the next day.
+- Only the porter's report opens the next day, and that rolls no dice.
 - A fresh game or directory is made only by the code for loading the page, or for starting over.
   Only the tea break and the closing screen can start over.
 - The tea break does that only after a yes, or after finding that the day or week hasn't begun. That
@@ -172,9 +177,12 @@ These are only tested:
 - There's room for the opening directory, the form, the lobby and the portrait, in 132 windows from
   320 by 200 up. In the smallest of them the page scrolls.
 - A week's header, choices, report, marks, notices and review fit, or can be scrolled to, in the 17
-  tightest windows. An office is marked as by mail in all 132.
+  tightest windows. An office is marked as by mail in all 132. At the narrowest of each layout, the
+  report is no taller than it was with a one-line opening.
 - The days bring 15 to 35 visitors, and the ministry is complete at 96 floors.
 - The report and the "New" marks agree with the directory, and the report ignores its first second.
+- The morning's line agrees with the report's words, and its memorandum counts the new forms. A
+  reload gives the same line, even when saving has failed. Older saves open as described above.
 - After each event of every page test, a week that has begun is the one that was last handed over to
   be saved, and every save passes the checks for reading it back. So do generated weeks, at every
   step. Reloads are tried by day, at night, in the morning, at the portrait and in two tabs.
