@@ -126,7 +126,7 @@ saved_week.stet:
   the back of the line, and the others keep their order. Nobody's form is changed unless it now goes
   by mail.
 - No two waiting visitors share an id, and nor do two offices.
-- The record that a memorandum is written from has the mishandled form, the floor that it belonged
+- A mistake's memorandum is given the right facts: the mishandled form, the floor that it belonged
   on, the new office and its floor, and how many visitors' forms now go by mail.
 - The lobby has overflowed exactly when it holds more than its capacity. The ministry is complete
   exactly when every form has its own office, and the weekend comes exactly when Friday is finished.
@@ -134,39 +134,41 @@ saved_week.stet:
   and none is still waiting. The next day opens only after that, with no streak.
 - No night follows Friday. Any other has three late callers, unless they complete the ministry
   first, and is never worked twice. Their forms didn't go by mail when they called. The night adds
-  nobody to the lobby, and nothing to the directed or to your mistakes. That the page calls the
-  porter in is only tested.
+  nobody to the lobby, and counts as none of your mistakes or visitors directed. That a finished day
+  does lead to the porter's night is only tested.
 - The next day opens with just the last night's three callers waiting, in the order that they came,
   and with all of its visitors still to go. Each holds the form that they called with, unless it now
   goes by mail, and nobody holds one that does. No other night's callers come back that morning.
 - Of two weeks, the one that's kept as best has the most directed, and then the fewest mistakes.
   Which weeks are noted is only tested.
-- A save that passes the page's checks is read back exactly as it was written. Any game that's read
-  keeps the rules on a Game's and a Directory's type, which are checked as it's read.
+- A save that passes the page's checks is read back exactly as it was written, and one that fails
+  them is refused. That your week passes them, is saved, and is put back on the page is only tested.
 - A first digit waits exactly when it begins a two-digit floor of the tower. Digits are never read
-  as a floor that they don't spell, or that isn't there. Each floor's digits are read as that floor,
-  unless it has only one and that waits. Enter, and what the page does with a digit, are only
-  tested.
+  as a floor that they don't spell, or that isn't there. Typing a floor's number picks that floor,
+  except where a lone digit has to wait. Enter, and sending the visitor there, are only tested.
 
 These are checked or proved of every handler and task on the page, by claims in app.stet and
 day.stet:
 
 - An office is built only by sending a visitor, or by the night that follows a send. Sending is done
   only by the code for a drop, for the tower's floors, or for the keys.
-- Only the porter's report opens the next day, and that rolls no dice.
+- Only the porter's report opens the next day, and doing so doesn't roll the game's dice. That a
+  reload gives the same morning is only tested.
 - A fresh game or directory is made only by the code for loading the page, or for starting over.
   Only the tea break and the closing screen can start over.
-- The tea break does that only after a yes, or after finding that the day or week hasn't begun. That
-  one begins with the first visitor sent, and that only "Demolish it" says yes, are only tested.
-- A saved week is discarded only by the code for starting over, or for a damaged save.
+- Once a day or week has begun, the tea break starts over only after you say yes. It's only tested
+  that the first send counts as beginning, and that only "Demolish it" counts as yes.
+- A saved week is discarded only by the code for starting over, or for a damaged save. That doesn't
+  keep it safe from another tab. All tabs share one save, so a week in an older tab can replace a
+  newer one, or discard it by starting over, with no warning about the newer week.
 - The clock never sends anyone, or starts a new day.
 
-Those claims are about calls. They wouldn't notice day.stet putting back a copy of an earlier game,
-so a tested claim there checks, after each event of every page test, that the directory agrees with
-the latest memorandum. A copy with the same directory would get past that too, and is left to the
-tests of the day's figures. That a visitor who is sent is in the line, on a day that hasn't ended,
-is checked on every call. So is that a week is chosen before anyone is sent, and that a day is opened
-only after its night.
+Those claims say which code may do what. That the page never slips back to an earlier state of the
+game is only tested, by checking the day's figures, and by comparing the directory with the latest
+memorandum after each event of every page test.
+
+Three rules are checked on every call: a visitor who is sent is in the line of a game that hasn't
+ended, a week is chosen before anyone is sent, and a day opens only after its night.
 
 These are only tested:
 
