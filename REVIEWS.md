@@ -39,3 +39,56 @@ No proved rule failed. No other browser was tried.
    a new day" throws away an unsaved portrait without asking. A reload while saving fails goes back
    to the last good save, which took me from Tuesday morning to Monday's first visitor. That one
    warns beforehand.
+
+## 2027-01-08, at 6a6820e
+
+I played the released page in Chromium, where the review above hadn't: a slowed processor, larger
+default fonts, dark mode and forced colors, and where a press on a visitor lands. I also tried double
+clicks on the buttons that close a dialog or the portrait, held keys, a right click or the wheel
+during a drag, Back with and without the browser's page cache, a browser restart, a late script, a
+damaged best score, and saving a zoomed portrait of 96 floors. No proved rule failed, and no save was
+lost. Touch was emulated, and no other browser was tried. The bug above is still open.
+
+### Three small bugs
+
+**1. On a narrow screen, dragging a visitor by the right edge of their coat sends the next one.**
+
+- Input: open a new page at 390 by 844. Press at (36, 805), on the coat of the first visitor, who
+  holds blue Approved hats, and drag to floor 2. A finger and a mouse both do it.
+- Right answer: the blue visitor is directed. README.md says that the page "sends the visitor that
+  you meant to the floor that you meant".
+- What it did: it picked up the second visitor, and built an office for the mistake: "That was a
+  yellow form stamped Urgent about geese. It belonged on 3." The strip that does this is up to 5
+  pixels of a coat that's about 30 wide, and more of a stout visitor than a thin one. A tap there
+  picks the wrong visitor too, also at 320 and 360 wide.
+
+**2. On a slow phone with a tall tower, a double tap on a wrong floor can make two mistakes.**
+
+- Input: in a week without the clock, direct 13 on Monday, and then make mistakes up to 30 floors. At
+  390 by 844, with touch and Chromium's 4× CPU slowdown, tap a wrong floor twice, 0.2 seconds apart.
+- Right answer: one mistake, and 31 floors. README.md says that nobody is sent for 0.3 seconds after
+  a mistake, and that a click "is timed as it's let go".
+- What it did: in 3 of 27 tries it also sent the next visitor wrong, and left 32 floors. The clicks'
+  own time stamps were 151, 200 and 220 ms apart. It also happened once at 6×, and once at 60 floors.
+  I never saw it at full speed, at 12 or 20 floors, or with a mouse or keys.
+
+**3. With the browser's font size at "Very large", the tea break's button can be off the page.**
+
+- Input: set the default font size to 24 pixels, and work a week in a window of 720 by 800.
+- Right answer: the header's buttons are in view, or can be scrolled to. Without a keyboard, that
+  button is the only way to pause on the page or to start over.
+- What it did: on Tuesday the button is past the right edge, and the page won't scroll sideways. At
+  720 by 600, the opening memorandum, which has "Work a week", shrinks to a slit 13 pixels high. At
+  1280 by 800, "umbrellas" runs off the form and under the directory. "Large", 20 pixels, did none of
+  these.
+
+### For the owner to decide
+
+1. **Should a second Enter on "Back to work" send a visitor?** On a new page, click floor 2, press P,
+   and press Enter twice, 0.15 seconds apart. The second sends the next visitor to floor 2, which is
+   a mistake, and in a week it's saved. That follows from "Quick presses all count", but a double
+   click on the same button sends nobody.
+2. **Should a reload win back time in a timed week?** The clock comes back as last saved, as
+   README.md says. After one mistake, I reloaded every 6 seconds, and nobody came in 30 seconds of
+   play. Left alone, five came in the next 30. So a best week can be had with no pressure from the
+   clock.
