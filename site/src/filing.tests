@@ -127,6 +127,94 @@ test "two tabs each play their own week, and the later save wins whole" {
   }
 }
 
+const other_tab =
+  "Another tab has saved a week, so this one isn't being saved. Reload to go on with that one."
+
+fn notices(tab: BrowserTab) -> List<Text> { tab.texts(css(".notice")) }
+
+fn demolish(tab: BrowserTab) {
+  if not tab.is_visible("Back to work") { tab.press("p") }
+  tab.click("Start over")
+  tab.click("Demolish it")
+}
+
+fn figures_in_new_tab() -> Text {
+  tab = open_tab("/")
+  shown = figures(tab)
+  tab.close()
+  shown
+}
+
+// Returns a tab that was left on Monday, at a tea break or a portrait, while another went on.
+fn tab_left_behind(is_at_portrait: Bool = false) -> BrowserTab {
+  older = open_week()
+  send_right(older)
+  if is_at_portrait { give_up() } else { older.press("p") }
+
+  newer = open_tab("/")
+  newer.click(if is_at_portrait { "Start a new week" } else { "Back to work" })
+  work_days(newer, 2)
+  newer.close()
+  older
+}
+
+test "an old tab plays on without saving and says so, and a reload brings the newer week" {
+  set_time_limit(240s)
+  tab = tab_left_behind()
+  tab.click("Back to work")
+  wait(5s)
+  expect figures(tab) == "Monday, 14 to go, 1, 3, 3/10" and notices(tab) == [other_tab]
+
+  reload_and_resume(tab)
+  expect figures(tab) == "Wednesday, 25 to go, 35, 9, 3/10" and notices(tab) == []
+  send_right(tab)
+  tab.reload()
+  expect figures(tab) == "Wednesday, 24 to go, 36, 9, 2/10"
+}
+
+test "starting over in an old tab begins afresh in that tab only" {
+  set_time_limit(240s)
+  is_at_portrait = each(false, true)
+  tab = tab_left_behind(is_at_portrait: is_at_portrait)
+  if is_at_portrait { tab.click("Start a new week") } else { demolish(tab) }
+  wait(1s)
+  expect figures(tab) == "Monday, 15 to go, 0, 3, 3/10" and notices(tab) == []
+  send_right(tab)
+  expect notices(tab) == [other_tab]
+  expect figures_in_new_tab() == "Wednesday, 25 to go, 35, 9, 3/10"
+}
+
+test "a week that's begun in an old tab isn't saved until the other tab's is demolished" {
+  set_time_limit(240s)
+  older = open_tab("/")
+  newer = open_week()
+  work_days(newer, 1)
+  older.click("Work a week")
+  send_right(older)
+  expect notices(older) == [other_tab]
+  expect figures_in_new_tab() == "Tuesday, 20 to go, 15, 6, 3/10"
+
+  demolish(newer)
+  send_right(older)
+  expect notices(older) == [] and figures_in_new_tab() == "Monday, 13 to go, 2, 3, 1/10"
+}
+
+test "a tab whose save has failed can still replace and discard its last good one" {
+  set_time_limit(120s)
+  tab = open_week(has_clock: false)
+  send_right(tab)
+  tab.set_storage_full(true)
+  send_right(tab)
+  expect notices(tab) == ["Your week couldn't be saved, so don't reload."]
+  tab.set_storage_full(false)
+  send_right(tab)
+  expect notices(tab) == []
+  tab.reload()
+  expect figures(tab) == "Monday, 12 to go, 3, 3, 3/10"
+  demolish(tab)
+  expect tab.stored(:local, "week") is none
+}
+
 test "starting over in a tab that has saved nothing leaves another tab's week alone" {
   other = open_tab("/")
   is_week = each(false, true)
