@@ -37,6 +37,14 @@ claim never uses Directory.new except [Game.new]
 // A saved week is discarded only by starting over, or if it couldn't be read.
 claim never uses filing.discard except [day.start_over, filing.discard_if_damaged]
 
+// Apart from the scores and the mute button, one function does all of the page's saving.
+claim never uses Storage.set except [
+  filing.replace_save,
+  personnel.note_score,
+  personnel.note_week,
+  personnel.toggle_sound,
+]
+
 // A tower is thrown away only from the two screens that offer a new day.
 claim never uses day.start_over except [TeaBreak, Closing]
 claim never uses day.start_over except [tea_break.demolish, Closing]

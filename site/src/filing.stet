@@ -9,19 +9,16 @@ table Trouble | words: Str {
   unsaved     | "Your week couldn't be saved, so don't reload."
 }
 
-var text_on_opening = Storage.get(:local, drawer)
+// The save that this tab last read or wrote.
+var seen = Storage.get(:local, drawer)
 
 // The week that was there when the page opened.
-pub var reopened: SavedWeek? = if @text_on_opening is some(text) { read_week(text) } else { none }
+pub var reopened: SavedWeek? = if @seen is some(text) { read_week(text) } else { none }
 
 // The week that this tab last read or tried to save, which a claim in day.stet watches.
 pub var latest: SavedWeek? = @reopened
 
-var trouble: Trouble? = if @text_on_opening is not none and @reopened is none {
-  :damaged
-} else {
-  none
-}
+var trouble: Trouble? = if @seen is not none and @reopened is none { :damaged } else { none }
 
 // Otherwise the page would apologize for it at every visit.
 task discard_if_damaged {
@@ -33,10 +30,27 @@ pub fn save(week: SavedWeek) {
   tested claim week.is_sound()
 
   @latest = week
-  @trouble = if Storage.set(:local, drawer, week.written()) { none } else { :unsaved }
+  @trouble = file(week.written())
 }
 
-pub fn discard() { _ = Storage.set(:local, drawer, none) }
+pub fn discard() { _ = file(none) }
+
+fn file(text: Text?) -> Trouble? {
+  refusal = replace_save(@seen, text)
+  if refusal is none { @seen = text }
+  refusal
+}
+
+fn replace_save(seen: Text?, text: Text?) -> Trouble? {
+  // No tab replaces or discards a week that it hasn't seen.
+  claim before Storage.set(area, key, _) {
+    last Storage.get(area, key) returned found and (found is none or found == seen)
+  }
+
+  claim (result is none) == (Storage.set returned true)
+
+  if Storage.set(:local, drawer, text) { none } else { :unsaved }
+}
 
 pub fn withdraw_notice() { @trouble = none }
 

@@ -1,8 +1,9 @@
+import random
 import test_tabs { BrowserTab, becomes_true, css, open_tab, role, wait }
 import ./saved_week { tuesday }
 import ./player {
-  direct, figures, finish_day, give_up, leave_report, open_week, reload_and_resume, send_right,
-  send_wrong, work_days,
+  direct, directed, figures, finish_day, give_up, leave_report, open_week, reload_and_resume,
+  send_right, send_wrong, work_days,
 }
 
 with test_tabs
@@ -213,6 +214,65 @@ test "a tab whose save has failed can still replace and discard its last good on
   expect figures(tab) == "Monday, 12 to go, 3, 3, 3/10"
   demolish(tab)
   expect tab.stored(:local, "week") is none
+}
+
+// The rule for tabs as README.md gives it. Saves are told apart by the step that made them.
+data Save { step: Int, directed: Int }
+data Clerk { directed: Int = 0, seen: Save? = none, notice: List<Text> = [] }
+
+test "whatever three tabs do, each replaces or discards only the save that it has seen" {
+  set_time_limit(240s)
+  tabs = List.filled_by(3, _ => open_week(has_clock: false))
+  var clerks = List.filled(3, Clerk {}), saved: Save? = none, dice = random.new(each(1, 2))
+  var outcomes = Set<Text>()
+  for step in 0..50 {
+    at = dice.below(3)
+    tab = tabs[at]
+    edit clerk = clerks[at]
+    may_write = saved is none or saved == clerk.seen
+    (was_saved, text) = (copy saved, tab.stored(:local, "week"))
+    match dice.below(6) {
+      0 => {
+        tab.reload()
+        clerk = Clerk { directed: saved?.directed else 0, seen: saved }
+        if saved is none { tab.click("Work a week") } else { tab.click("Back to work") }
+        if saved is none { tab.click("Play without the clock") }
+      }
+      1 => if clerk.directed > 0 {
+        demolish(tab)
+        outcomes.add("demolished {may_write}")
+        if may_write { saved = none }
+        clerk = Clerk { seen: clerk.seen }
+      }
+      roll => {
+        is_full = roll == 2
+        tab.set_storage_full(is_full)
+        send_right(tab)
+        tab.set_storage_full(false)
+        outcomes.add("sent {may_write} {is_full}")
+        clerk.directed += 1
+        clerk.notice = if not may_write {
+          [other_tab]
+        } else if is_full {
+          [Trouble.unsaved.words]
+        } else {
+          []
+        }
+
+        if may_write and not is_full {
+          saved = Save { step, directed: clerk.directed }
+          clerk.seen = saved
+        }
+      }
+    }
+
+    wait(1s)
+    expect (tab.stored(:local, "week") == text) == (saved == was_saved)
+    expect (tab.stored(:local, "week") is none) == (saved is none)
+    expect directed(tab) == clerk.directed and notices(tab) == clerk.notice
+  }
+
+  expect outcomes.size == 6
 }
 
 test "starting over in a tab that has saved nothing leaves another tab's week alone" {
