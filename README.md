@@ -91,13 +91,19 @@ asks first once anyone has been sent that week.
 **Keeping it.** From its first send, a week is saved at every send, arrival, night and morning.
 Reopening the page brings it back as last saved, in a tea break, or at the same report or portrait.
 A drag, a waiting digit and which visitor was picked are forgotten. Starting over, or starting anew
-from the portrait, discards it. Tabs don't follow each other: the later save wins, whole, and a
-single day in another tab leaves it alone.
+from the portrait, discards it.
 
-If a saved week is damaged, or breaks a rule of the ministry, the page says so, discards it and
-begins afresh, keeping the best scores and the mute button. While saving fails, play goes on and the
-last good save is kept. A reload would go back to that, so the page warns you not to reload until a
-save works.
+Tabs share one save, and don't follow each other. A tab may replace or discard the saved week only if
+that's the very save that it last read or wrote. If nothing is saved, any tab may save. Otherwise it
+leaves the save alone, even a damaged one: play goes on, and starting over begins afresh in that tab
+only. From the first save that it holds back, until one works or you start over, it says "Another tab
+has saved a week, so this one isn't being saved. Reload to go on with that one." A single day leaves
+the save alone, and best scores are noted in any tab.
+
+If the page opens on a saved week that's damaged, or breaks a rule of the ministry, it says so,
+discards it and begins afresh, keeping the best scores and the mute button. While saving fails, play
+goes on and the last good save is kept. A reload would go back to that, so the page warns you not to
+reload until a save works.
 
 A week that was saved before callers came back still opens. If it was saved during a day, its line is
 as it was, and if at a report, the callers come back next morning.
@@ -110,8 +116,8 @@ in five by Friday. Should the porter avoid such forms where he can?
 
 ## The rules, and how they're kept
 
-These are proved, in signs.stet, directory.stet, game.stet, typing.stet, personnel.stet and
-saved_week.stet:
+These are proved, in signs.stet, directory.stet, game.stet, typing.stet, personnel.stet,
+saved_week.stet and filing.stet:
 
 - The directory begins with geese on three, other blue forms on two, and the rest on one.
 - Every possible form belongs to exactly one floor, the highest whose sign fits it. A sign fits when
@@ -143,6 +149,10 @@ saved_week.stet:
   Which weeks are noted is only tested.
 - A save that passes the page's checks is read back exactly as it was written, and one that fails
   them is refused. That your week passes them, is saved, and is put back on the page is only tested.
+- A tab looks at the saved week before it replaces or discards it, and holds back exactly when
+  there's one that isn't the save that it remembers. That it remembers the one that it last read or
+  wrote is only tested. A browser has no lock on this storage, so a tab could miss a save that
+  another made in the last few milliseconds.
 - A first digit waits exactly when it begins a two-digit floor of the tower. Digits are never read
   as a floor that they don't spell, or that isn't there. Typing a floor's number picks that floor,
   except where a lone digit has to wait. Enter, and sending the visitor there, are only tested.
@@ -158,9 +168,8 @@ day.stet:
   Only the tea break and the closing screen can start over.
 - Once a day or week has begun, the tea break starts over only after you say yes. It's only tested
   that the first send counts as beginning, and that only "Demolish it" counts as yes.
-- A saved week is discarded only by the code for starting over, or for a damaged save. That doesn't
-  keep it safe from another tab. All tabs share one save, so a week in an older tab can replace a
-  newer one, or discard it by starting over, with no warning about the newer week.
+- A saved week is discarded only by the code for starting over, or for a damaged save. Apart from the
+  scores and the mute button, nothing is stored but by the function that looks first.
 - The clock never sends anyone, or starts a new day.
 
 Those claims say which code may do what. That the page never slips back to an earlier state of the
@@ -188,6 +197,8 @@ These are only tested:
 - After each event of every page test, a week that has begun is the one that was last handed over to
   be saved, and every save passes the checks for reading it back. So do generated weeks, at every
   step. Reloads are tried by day, at night, in the morning, at the portrait and in two tabs.
+- Mixes of sends, reloads, starting over and full storage in three tabs are compared with a model of
+  which tab may save, and which notice it shows.
 - A save is refused if it's cut short anywhere, or altered in any of 30 ways that break a rule. One
   that's altered into another week that keeps the rules is believed.
 - A step of the game doesn't panic. The proofs are about calls that return.

@@ -69,7 +69,7 @@ tested claim if @half_typed is some(typed) {
   @at_desk?.id == typed.visitor_id and not @is_paused and not @is_over
 }
 
-// From a week's first send, nothing happens in it that isn't saved.
+// From a week's first send, nothing happens in it that isn't handed over to be saved.
 tested claim if @is_week and @has_begun {
   filing.latest?.game == @game and filing.latest?.memorandum == @last_mistake
 }
@@ -236,8 +236,7 @@ task pause_on_leaving {
 }
 
 pub fn start_over() {
-  // If this tab has saved nothing, any week that's there is another's.
-  if @is_week and @has_begun { filing.discard() }
+  filing.discard()
   filing.withdraw_notice()
 
   was_week = @is_week

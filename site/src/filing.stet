@@ -7,9 +7,10 @@ const drawer = "week"
 table Trouble | words: Str {
   damaged     | "Your saved week couldn't be brought back."
   unsaved     | "Your week couldn't be saved, so don't reload."
+  taken       | "Another tab has saved a week, so this one isn't being saved. Reload to go on with that one."
 }
 
-// The save that this tab last read or wrote.
+// The save that this tab last read or wrote, which is the only one that it may replace or discard.
 var seen = Storage.get(:local, drawer)
 
 // The week that was there when the page opened.
@@ -48,7 +49,11 @@ fn replace_save(seen: Text?, text: Text?) -> Trouble? {
   }
 
   claim (result is none) == (Storage.set returned true)
+  claim every Storage.get returned found {
+    (result == :taken) == (found is not none and found != seen)
+  }
 
+  if Storage.get(:local, drawer) is some(there) and there != seen { return :taken }
   if Storage.set(:local, drawer, text) { none } else { :unsaved }
 }
 

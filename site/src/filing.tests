@@ -3,7 +3,7 @@ import test_tabs { BrowserTab, becomes_true, css, open_tab, role, wait }
 import ./saved_week { tuesday }
 import ./player {
   direct, directed, figures, finish_day, give_up, leave_report, open_week, reload_and_resume,
-  send_right, send_wrong, work_days,
+  right_floor, send_right, send_wrong, work_days,
 }
 
 with test_tabs
@@ -106,7 +106,7 @@ test "a single day, a week that hasn't begun and one that was demolished all beg
   expect figures(tab) == "0, 3, 3/10" and not tab.is_visible("Back to work")
 }
 
-test "two tabs each play their own week, and the later save wins whole" {
+test "two tabs each play their own week, and the one that saves first keeps the save" {
   set_time_limit(120s)
   first = open_week(has_clock: false)
   send_right(first)
@@ -120,7 +120,7 @@ test "two tabs each play their own week, and the later save wins whole" {
   expect figures(first) == "Monday, 14 to go, 1, 5, 5/10"
   expect figures(second) == "Monday, 12 to go, 3, 3, 3/10"
   (last, expected) =
-    each((first, "Monday, 13 to go, 2, 5, 5/10"), (second, "Monday, 11 to go, 4, 3, 3/10"))
+    each((first, "Monday, 13 to go, 2, 5, 5/10"), (second, "Monday, 14 to go, 1, 5, 5/10"))
   send_right(last)
   for tab in [first, second] {
     reload_and_resume(tab)
@@ -224,14 +224,17 @@ test "whatever three tabs do, each replaces or discards only the save that it ha
   set_time_limit(240s)
   tabs = List.filled_by(3, _ => open_week(has_clock: false))
   var clerks = List.filled(3, Clerk {}), saved: Save? = none, dice = random.new(each(1, 2))
-  var outcomes = Set<Text>()
-  for step in 0..50 {
-    at = dice.below(3)
+  var outcomes = Set<Text>(), at = 0
+  for tab in tabs { tab.set_reduced_motion(true) }
+  for step in 0..60 {
+    if dice.chance(0.5) { at = dice.below(3) }
     tab = tabs[at]
     edit clerk = clerks[at]
     may_write = saved is none or saved == clerk.seen
     (was_saved, text) = (copy saved, tab.stored(:local, "week"))
-    match dice.below(6) {
+
+    // The model knows only Monday, so a clerk starts over sooner than finish it.
+    match if clerk.directed == 14 { 1 } else { dice.below(6) } {
       0 => {
         tab.reload()
         clerk = Clerk { directed: saved?.directed else 0, seen: saved }
@@ -247,7 +250,7 @@ test "whatever three tabs do, each replaces or discards only the save that it ha
       roll => {
         is_full = roll == 2
         tab.set_storage_full(is_full)
-        send_right(tab)
+        tab.press("{right_floor(tab)}")
         tab.set_storage_full(false)
         outcomes.add("sent {may_write} {is_full}")
         clerk.directed += 1
@@ -266,12 +269,13 @@ test "whatever three tabs do, each replaces or discards only the save that it ha
       }
     }
 
-    wait(1s)
+    wait(600ms)
     expect (tab.stored(:local, "week") == text) == (saved == was_saved)
     expect (tab.stored(:local, "week") is none) == (saved is none)
     expect directed(tab) == clerk.directed and notices(tab) == clerk.notice
   }
 
+  // Each kind of write was tried both by a tab that may make it and by one that may not.
   expect outcomes.size == 6
 }
 
