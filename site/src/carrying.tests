@@ -218,3 +218,33 @@ test "a press with Ctrl held picks up nobody, though the same drag without it do
   tab.drag(css(handle), css("#floor-1"))
   expect tallies(tab) == ["0", "4", "3/10"]
 }
+
+// Presses at a point of the window, on whatever is there.
+fn press_in_lobby(tab: BrowserTab, x: F64, y: F64, is_finger: Bool) {
+  lobby = tab.bounding_box(css(".lobby"))
+  if is_finger {
+    return tab.finger_down(css(".lobby"), x - lobby.x, y - lobby.y)
+  }
+
+  tab.point_at(css(".lobby"), x - lobby.x, y - lobby.y)
+  tab.pointer_down()
+}
+
+fn let_go(tab: BrowserTab, is_finger: Bool) {
+  if is_finger { tab.finger_up() } else { tab.pointer_up() }
+}
+
+const coats = ".person > path:nth-of-type(2)"
+
+test "on a phone, a drag from the right edge of a coat sends its wearer" {
+  tab = open_tab("/")
+  tab.resize(390, 844)
+  wait(1s)
+  is_finger = each(false, true)
+  coat = tab.bounding_box(css("#visitor-0 {coats}"))
+  press_in_lobby(tab, each(36.0, coat.x + coat.width - 0.5), 805.0, is_finger)
+  floor = css("#floor-2")
+  if is_finger { tab.finger_move(floor, 30, 30) } else { tab.point_at(floor, 30, 30) }
+  let_go(tab, is_finger)
+  expect tallies(tab) == ["1", "3", "2/10"]
+}
