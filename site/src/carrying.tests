@@ -1,5 +1,5 @@
 import test_tabs { BrowserTab, css, open_tab, wait }
-import ./player { send_wrong, tallies }
+import ./player { parts_of, send_wrong, tallies }
 
 with test_tabs
 
@@ -220,7 +220,7 @@ test "a press with Ctrl held picks up nobody, though the same drag without it do
 }
 
 // Presses at a point of the window, on whatever is there.
-fn press_in_lobby(tab: BrowserTab, x: F64, y: F64, is_finger: Bool) {
+fn press_at(tab: BrowserTab, x: F64, y: F64, is_finger: Bool) {
   lobby = tab.bounding_box(css(".lobby"))
   if is_finger {
     return tab.finger_down(css(".lobby"), x - lobby.x, y - lobby.y)
@@ -242,9 +242,32 @@ test "on a phone, a drag from the right edge of a coat sends its wearer" {
   wait(1s)
   is_finger = each(false, true)
   coat = tab.bounding_box(css("#visitor-0 {coats}"))
-  press_in_lobby(tab, each(36.0, coat.x + coat.width - 0.5), 805.0, is_finger)
+  press_at(tab, each(36.0, coat.x + coat.width - 0.5), 805.0, is_finger)
   floor = css("#floor-2")
   if is_finger { tab.finger_move(floor, 30, 30) } else { tab.point_at(floor, 30, 30) }
   let_go(tab, is_finger)
   expect tallies(tab) == ["1", "3", "2/10"]
+}
+
+test "in a full lobby on the narrowest phone, a tap on either edge of a coat picks its wearer" {
+  set_time_limit(240s)
+  tab = open_tab("/")
+  tab.click("Play without the clock")
+  for _ in 0..7 { send_wrong(tab) }
+  tab.resize(320, 568)
+  wait(1s)
+  boxes = tab.bounding_boxes(css(".visitor {coats}"))
+  expect boxes.size == 10
+  for is_right in [false, true] {
+    for place, coat in boxes {
+      // The next in line stands in front, and may hide the edge.
+      right = min(coat.x + coat.width, (boxes.get(place + 1)?.x else 320.0) - 1.0)
+      x = if is_right { right - 1.0 } else { coat.x + 1.0 }
+      press_at(tab, x, coat.y + coat.height - 2.0, true)
+      tab.finger_up()
+      form = parts_of(tab.texts(css(".paper dd")).join(" "))
+      picked = tab.name_of(css(".visitor[aria-pressed='true']"))
+      expect picked.starts_with("Visitor {place + 1},") and parts_of(picked) == form
+    }
+  }
 }
