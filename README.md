@@ -6,6 +6,7 @@ one has been tried only in Chromium.
 
     stet run --watch    # serves the page and prints its address; needs Node 22.15 or later
     stet test           # most of the page's tests need Chromium
+    stet test --scripts # also runs the scripts in test/, which need Python 3 and Chromium
     stet prove
     stet release        # writes the site to site/dist
 
@@ -13,7 +14,8 @@ one has been tried only in Chromium.
 
 Each visitor holds a form with a color, a stamp and a subject. Read down the directory, and drag
 them to the first floor whose sign fits. You can also press a floor, type its number, or use the
-arrow keys and Enter. P pauses. A press with Ctrl held doesn't pick up a visitor or their form.
+arrow keys and Enter. P pauses. A press on any visible part of a visitor picks that visitor, but one
+with Ctrl held doesn't pick up a visitor or their form.
 
 Every floor can be typed:
 
@@ -212,6 +214,8 @@ These are only tested:
 - Nobody is sent within 0.3 seconds of a mistake. Six ways of sending are tried after each of the
   six.
 - A double click on "Start over" only asks, and declining leaves the day as it was.
+- A press picks the visitor who is drawn there. That's checked across a full lobby in eight windows,
+  and with an emulated finger in the narrowest.
 - A press with Ctrl held picks up nobody. That hasn't been tried on a Mac.
 - The page sends the visitor that you meant to the floor that you meant, even if the line moves, a
   drag is interrupted, a key is held or you're quick. Its figures, memoranda and portrait match the
@@ -221,7 +225,7 @@ No test listens to the sounds.
 
 ## The code
 
-All of it is in site/src.
+All of it is in site/src. The scripts in test/ try the built page in ways that a page test can't.
 
 | Part | Files |
 |-|-|

@@ -31,6 +31,15 @@ MISSES = """(() => {
   return seen.size == 10 ? misses : [`only ${seen.size} visitors were seen`]
 })()"""
 
+
+# Returns who was under the middle of a broad fingertip, and who was picked.
+def touch(tab, x, y):
+    under = tab.ask(f"document.elementFromPoint({x}, {y}).closest('.visitor').id")
+    tab.call("Input.dispatchTouchEvent", type="touchStart", touchPoints=[dict(x=x, y=y, radiusX=12, radiusY=12)])
+    tab.call("Input.dispatchTouchEvent", type="touchEnd", touchPoints=[])
+    return under, tab.ask("document.querySelector('.visitor[aria-pressed=true]').id")
+
+
 with open_browser() as tab:
     tab.open()
     tab.choose_week_without_clock()
@@ -41,5 +50,12 @@ with open_browser() as tab:
         tab.resize(width, height)
         if misses := tab.ask(MISSES):
             faults.append(f"{width} by {height}: {len(misses)} points, such as {misses[0]}")
+
+    # A browser moves a finger's press to the button that it thinks was meant, so these are real.
+    tab.resize(320, 568)
+    for x in range(10, 284, 2):
+        under, picked = touch(tab, x, 525)
+        if picked != under:
+            faults.append(f"a finger at ({x}, 525) is on {under} and picks {picked}")
 
 report(faults)

@@ -50,9 +50,13 @@
 }
 
 .visitor[aria-pressed="true"] { background: radial-gradient(closest-side, #fff 45%, #fff0) }
-.visitor[aria-pressed="true"]::before { content: "▼" / ""; position: absolute; inset: -8px 0 auto; color: var(--red-tape); text-align: center }
+.visitor[aria-pressed="true"]::before { content: "▼" / ""; position: absolute; inset: -8px 0 auto; z-index: 2; color: var(--red-tape); text-align: center; pointer-events: none }
 .visitor.lifted { opacity: 0.25 }
-.visitor :global(svg) { width: 100%; height: 100%; transform-origin: bottom; animation: waddle 0.23s 3 }
+
+/* A figure can reach into a neighbor's button. So all of the figures lie above all of the buttons,
+   and only what's drawn of them takes a press. */
+.visitor :global(svg) { position: relative; z-index: 1; width: 100%; height: 100%; pointer-events: none; transform-origin: bottom; animation: waddle 0.23s 3 }
+.visitor :global(.person) { pointer-events: visiblePainted }
 
 @keyframes walk-in {
   from { left: calc(10 * var(--step)) }

@@ -1,4 +1,5 @@
 // The lobby, where visitors wait in line.
+import browser
 import ./art/people { Figure }
 import ./carrying
 import ./day
@@ -36,11 +37,17 @@ view InLine(visitor: Visitor, place: Int) {
     aria-pressed={day.at_desk?.id == visitor.id}
     class.lifted={carrying.lifted?.id == visitor.id}
     on.click={if event.click_count == 0 { day.choose(visitor.id) }}
-    on.pointerdown={carrying.grab(visitor.id, event)}
+    on.pointerdown={carrying.grab(visitor_under(event)?.id else visitor.id, event)}
     on.pointermove={carrying.follow(event)}
   >
     <Figure visitor={visitor}/>
   </button>
+}
+
+// A browser may hand a finger's press to a button that's only near it.
+fn visitor_under(press: PointerEvent) -> Visitor? {
+  pressed = try document.element_from_point(press.client_x, press.client_y)?.closest(".visitor")
+  day.game.lobby.first_where(visitor => pressed.id == "visitor-{visitor.id}")
 }
 
 view Counter() {
