@@ -1,0 +1,48 @@
+#!/usr/bin/env -S python3 -B
+"""Each rule about quick presses goes by when they were made, and not by when the page gets them."""
+import time
+from support.browser import open_browser, report
+from support.presses import press_key, send_by, sleep_until, tallies
+
+WAYS = ["digit", "enter", "space", "click", "tap", "drop"]
+faults = []
+
+
+def try_both_sides(rule, first, second, if_too_soon, if_in_time, prepare=lambda: None):
+    """Hasty presses reach the page far apart, and unhurried ones reach it together."""
+    for gap, expected in [(0.28, if_too_soon), (0.32, if_in_time)]:
+        tab.open()
+        prepare()
+        start = time.time() + 0.15
+        sleep_until(start if gap < 0.3 else start + gap)
+        first(start)
+        time.sleep(0.4 if gap < 0.3 else 0)
+        second(start + gap)
+        if tallies(tab) != expected:
+            faults.append(f"{rule}, {gap} s apart: {tallies(tab)}, not {expected}")
+
+
+with open_browser() as tab:
+    # The first visitor belongs on 2, and the second on the top floor.
+    for mistake, way in zip(WAYS, WAYS[1:] + WAYS[:1]):
+        try_both_sides(f"a mistake by {mistake}, then {way}", lambda at: send_by(tab, mistake, 1, at),
+                       lambda at: send_by(tab, way, 4, at), [0, 4], [1, 4])
+
+    for way in ["click", "tap"]:
+        press = lambda at: send_by(tab, way, 2, at)
+        try_both_sides(f"a {way} on one floor twice", press, press, [1, 3], [1, 4])
+
+    # The porter's report ignores its first second in the same way.
+    tab.open()
+    tab.choose_week_without_clock()
+    tab.send_right(14)
+    night = time.time()
+    tab.send_right()
+    tab.ask("document.querySelector('.report button').focus()")
+    time.sleep(1.2)
+    for at, is_night in [(night + 0.9, True), (time.time(), False)]:
+        press_key(tab, "enter", at)
+        if tab.ask("document.querySelector('.report') != null") != is_night:
+            faults.append(f"Enter on the report after {at - night:.1f} s")
+
+report(faults)
