@@ -32,7 +32,8 @@ Every floor can be typed:
 Quick presses all count, except a second click on the same floor within 0.3 seconds. And for 0.3
 seconds after a mistake, however it was made, nobody is sent by a key, a click or a drop. A click, a
 drop or the space bar is timed as it's let go. A typed number is timed by the key that would send
-the visitor, and if that's too soon, the whole number is forgotten.
+the visitor, and if that's too soon, the whole number is forgotten. All of these go by when you
+pressed or let go, however late the page gets to it.
 
 Send someone wrong and they rejoin the line, while a new office is wedged in just above the one that
 they needed. The floors above it are renumbered. A streak draws a crowd, and building work shuts the
@@ -212,7 +213,8 @@ These are only tested:
 - A waiting digit covers no sign or form, and moves no floor, in the same 132 windows. It scrolls
   with the header in the smallest of them.
 - Nobody is sent within 0.3 seconds of a mistake. Six ways of sending are tried after each of the
-  six.
+  six. Each way is also tried with presses that reach the page late or bunched, and so are a double
+  click and the report's first second.
 - A double click on "Start over" only asks, and declining leaves the day as it was.
 - A press picks the visitor who is drawn there. That's checked across a full lobby in eight windows,
   and with an emulated finger in the narrowest.
@@ -229,7 +231,7 @@ All of it is in site/src. The scripts in test/ try the built page in ways that a
 
 | Part | Files |
 |-|-|
-| Rules, with no vars or views | forms, signs, directory, planning, calendar, game, pace, typing, saved_week |
+| Rules, with no vars or views | forms, signs, directory, planning, calendar, game, pace, haste, typing, saved_week |
 | State and input | day, dice, carrying, keys, personnel, filing |
 | Screens, words and noises | app, tower, lobby, desk, memo, report, tea_break, closing, remarks, sounds |
 | Drawings | art/ |

@@ -4,6 +4,7 @@ import page
 import ./art/people { Figure }
 import ./day
 import ./game { Visitor }
+import ./haste { time_of }
 
 data Point { x: F64, y: F64 }
 data Grip { visitor_id: Int, pointer_id: Int, start: Point, now: Point, is_lifted: Bool = false }
@@ -46,7 +47,7 @@ pub fn drop(event: PointerEvent) {
   if @grip?.pointer_id != event.id { return }
 
   if @lifted is some(visitor) and floor_at(point_of(event)) is some(floor) {
-    day.send(visitor.id, floor)
+    day.send(visitor.id, floor, time_of(event.time_stamp))
   }
 
   put_back()

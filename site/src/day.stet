@@ -2,6 +2,7 @@
 import ./dice { Dice }
 import ./filing
 import ./game { Game, Mistake, Visitor, early_birds }
+import ./haste { PageTime }
 import ./pace
 import ./personnel { WeekScore }
 import ./saved_week { SavedWeek }
@@ -28,6 +29,9 @@ pub var is_paused =
 
 var chosen_id: Int? = none
 var half_typed: HalfTyped? = none
+
+// A mistake renumbers the floors, so an order hard on its heels was meant for the old directory.
+var mistake_made_at: PageTime? = none
 
 // Without the clock, a visitor comes in each time that one is sent, so only mistakes fill the
 // lobby.
@@ -92,9 +96,9 @@ pub fn choose(id: Int) {
   @chosen_id = id
 }
 
-pub fn send(id: Int, floor: Int) {
+pub fn send(id: Int, floor: Int, at: PageTime) {
   place = @game.place_of(id) else return
-  if @is_over or @is_paused or let_dust_settle.running { return }
+  if @is_over or @is_paused or at.is_too_soon(@mistake_made_at) { return }
 
   visitor = @game.lobby[place]
   office_id = @game.directory.office_on(floor).id
@@ -104,7 +108,7 @@ pub fn send(id: Int, floor: Int) {
   forget_digit()
   match verdict {
     :right => commend()
-    :wrong(mistake) => call_the_builders(mistake)
+    :wrong(mistake) => call_the_builders(mistake, at)
   }
 
   if not @has_clock { @game.admit(Dice.roll()) }
@@ -153,27 +157,19 @@ fn commend() {
   if @has_clock and not @is_week { personnel.note_score(@game.directed) }
 }
 
-fn call_the_builders(mistake: Mistake) {
+fn call_the_builders(mistake: Mistake, at: PageTime) {
   sounds.groan_and_hammer()
   @last_mistake = mistake
   if @has_clock { @building_work_left = pace.building_work }
-  let_dust_settle()
+  @mistake_made_at = at
 }
 
-// A mistake renumbers the floors, so an order hard on its heels was meant for the old directory.
-// Nobody is sent while this runs.
-action let_dust_settle() {
-  restart if running
-
-  await sleep(300ms)
-}
-
-pub fn send_from_desk(floor: Int) {
+pub fn send_from_desk(floor: Int, at: PageTime) {
   visitor = @at_desk else return
-  send(visitor.id, floor)
+  send(visitor.id, floor, at)
 }
 
-pub fn type_digit(digit: Digit) {
+pub fn type_digit(digit: Digit, at: PageTime) {
   visitor = @at_desk else return
   if @is_over or @is_paused { return }
 
@@ -181,7 +177,7 @@ pub fn type_digit(digit: Digit) {
   forget_digit()
   match reading {
     :waits => @half_typed = HalfTyped { digit, visitor_id: visitor.id }
-    :floor(floor) => send_from_desk(floor)
+    :floor(floor) => send_from_desk(floor, at)
     :no_such_floor => {}
   }
 }

@@ -1,7 +1,9 @@
 // Playing by the keyboard.
+import browser
 import page
 import widgets/shortcuts { Command }
 import ./day
+import ./haste { PageTime, time_of }
 import ./typing { Digit }
 
 pub type Order = aim(floors_up: Int) | pick(places_back: Int) | tea_break
@@ -15,6 +17,22 @@ pub const commands: List<Command<Order>> = [
 ]
 
 var listener = shortcuts.Listener()
+
+// When nothing has the focus, Stet hands <main> a copy of a key's event, which is stamped with when
+// it was copied. The window hears both.
+var original_stamp = 0.0
+var copy_stamp: F64? = none
+
+task note_stamps {
+  window.on_keydown(key => {
+    is_copy = not key.is_trusted and key.target?.as<Element>()?.local_name == "main"
+    if is_copy { @copy_stamp = key.time_stamp } else { @original_stamp = key.time_stamp }
+  }, capture: true)
+}
+
+fn time_pressed(key: KeyEvent) -> PageTime {
+  time_of(if key.time_stamp == @copy_stamp { @original_stamp } else { key.time_stamp })
+}
 
 pub fn press(event: KeyEvent) {
   if day.is_over or day.is_night { return }
@@ -54,7 +72,7 @@ fn send_by_number(event: KeyEvent) {
   match event.key {
     "Enter" => send_to_waiting_digit(event)
     "Backspace" | "Escape" => day.forget_digit()
-    else => if digit_of(event) is some(digit) { day.type_digit(digit) }
+    else => if digit_of(event) is some(digit) { day.type_digit(digit, time_pressed(event)) }
   }
 }
 
@@ -64,7 +82,7 @@ fn send_to_waiting_digit(enter: KeyEvent) {
   // Otherwise it would also press whatever has the focus.
   enter.prevent_default()
   day.forget_digit()
-  day.send_from_desk(floor)
+  day.send_from_desk(floor, time_pressed(enter))
 }
 
 fn digit_of(event: KeyEvent) -> Digit? {

@@ -1,16 +1,26 @@
 // The night porter's report. It lies over the empty desk and lobby, beside the new directory.
+import browser
 import ./day
 import ./filing
 import ./game { LateCaller }
+import ./haste { time_of }
 import ./planning { name_of }
 
+// The presses that sent the day's last visitor may go on for this long.
+const drying_time = 1s
+
 pub view Report() {
-  // The presses that sent the day's last visitor may not have stopped yet.
-  var takes_presses = false
+  var shown_at = time_of(window.performance.now())
+  var looks_dry = false
 
   task let_ink_dry {
-    await sleep(1s)
-    @takes_presses = true
+    await sleep(drying_time)
+    @looks_dry = true
+  }
+
+  fn leave(click: PointerEvent) {
+    if time_of(click.time_stamp).is_too_soon(@shown_at, gap: drying_time) { return }
+    day.open_next_day()
   }
 
   today = day.game.weekday else return
@@ -26,11 +36,7 @@ pub view Report() {
     <ol>
       for caller in day.game.latest_callers() { <Entry caller={caller}/> }
     </ol>
-    <button
-      class="primary"
-      class.drying={not @takes_presses}
-      on.click={if @takes_presses { day.open_next_day() }}
-    >
+    <button class="primary" class.drying={not @looks_dry} on.click={leave(event)}>
       "Open on {tomorrow.label}"
     </button>
   </section>

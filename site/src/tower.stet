@@ -5,6 +5,7 @@ import ./art/symbols { ColorSymbol, StampSymbol, SubjectSymbol }
 import ./carrying
 import ./day { Trip }
 import ./directory { Office }
+import ./haste { PageTime, time_of }
 import ./planning
 import ./signs { Sign }
 
@@ -32,18 +33,22 @@ pub view Tower() {
 }
 
 view Floor(office: Office, floor: Int) {
+  var clicked_at: PageTime? = none
   live is_by_mail = day.game.directory.cases(floor).size == 1
   live is_new = day.game.latest_callers().any(caller => caller.office_id == office.id)
 
-  // The pause keeps a double click from also sending the next visitor, whose form nobody has read.
-  action click() {
-    skip if running
+  fn press(click: PointerEvent) {
+    at = time_of(click.time_stamp)
 
-    day.send_from_desk(floor)
-    await sleep(300ms)
+    // Enter and Space come as clicks too, with a count of 0, and each of those is meant.
+    if click.click_count == 0 { return day.send_from_desk(floor, at) }
+
+    // A double click mustn't also send the next visitor, whose form nobody has read.
+    if at.is_too_soon(@clicked_at) { return }
+    @clicked_at = at
+    day.send_from_desk(floor, at)
   }
 
-  // Enter and Space come as clicks too, with a count of 0, and each of those is meant.
   <button
     id="floor-{floor}"
     class="plain floor"
@@ -51,7 +56,7 @@ view Floor(office: Office, floor: Int) {
     aria-description={spoken_marks(@is_new, @is_by_mail)}
     class.target={carrying.target == floor}
     class.newest={day.last_mistake?.opened.id == office.id}
-    on.click={if event.click_count == 0 { day.send_from_desk(floor) } else { click() }}
+    on.click={press(event)}
     on.keydown.enter={if event.repeat { event.prevent_default() }}
   >
     <span class="plate">
