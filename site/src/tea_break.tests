@@ -82,3 +82,20 @@ test "a double click on Start over only asks, and even a slow one would miss Dem
     tab.press("escape")
   }
 }
+
+test "a second Enter or space bar on Back to work sends nobody, but a later one or a digit does" {
+  set_time_limit(120s)
+  (first, gap, second, expected) = each(
+    ("enter", 150ms, "enter", "1 3"),
+    ("space", 150ms, "space", "1 3"),
+    ("enter", 400ms, "enter", "1 4"),
+    ("enter", 150ms, "3", "2 3"),
+  )
+  tab = open_tab("/")
+  tab.click(css("#floor-2"))
+  tab.press("p")
+  tab.press(first)
+  wait(gap)
+  tab.press(second)
+  expect tallies(tab)[..2].join(" ") == expected and not tab.is_visible("Back to work")
+}
