@@ -2,9 +2,10 @@
 """Each rule about quick presses goes by when they were made, and not by when the page gets them."""
 import time
 from support.browser import open_browser, report
-from support.presses import press_key, send_by, sleep_until, tallies
+from support.presses import click, middle, press_key, send_by, sleep_until, tallies
 
 WAYS = ["digit", "enter", "space", "click", "tap", "drop"]
+DEMOLISH = "dialog.confirm .danger"
 faults = []
 
 
@@ -31,6 +32,31 @@ with open_browser() as tab:
     for way in ["click", "tap"]:
         press = lambda at: send_by(tab, way, 2, at)
         try_both_sides(f"a {way} on one floor twice", press, press, [1, 3], [1, 4])
+
+    def take_break(asks_to_start_over):
+        tab.send_right()
+        tab.ask("document.querySelector('#floor-1').focus()")
+        press_key(tab, "p", time.time())
+        tab.wait_for(".tea-break[open]")
+        if asks_to_start_over:
+            tab.activate(".tea-break footer button")
+            tab.wait_for("dialog.confirm[open]")
+            tab.ask(f"document.querySelector({DEMOLISH!r}).focus()")
+
+    # The focus goes back to floor 1, which is wrong for whoever is next.
+    for ending, key, end_break in [
+        ("Enter", "enter", lambda at: press_key(tab, "enter", at)),
+        ("the space bar", "space", lambda at: press_key(tab, "space", at)),
+        ("Escape", "enter", lambda at: press_key(tab, "escape", at)),
+        ("a click", "space", lambda at: click(tab, middle(tab, ".tea-break .primary"), at)),
+        ("a click outside", "enter", lambda at: click(tab, dict(x=5, y=5), at)),
+        ("Enter on Demolish it", "enter", lambda at: press_key(tab, "enter", at)),
+        ("a click on Demolish it", "space", lambda at: click(tab, middle(tab, DEMOLISH), at)),
+    ]:
+        demolishes = "Demolish" in ending
+        directed = 0 if demolishes else 1
+        try_both_sides(f"a break ended by {ending}, then {key}", end_break, lambda at: press_key(tab, key, at),
+                       [directed, 3], [directed, 4], prepare=lambda: take_break(demolishes))
 
     # The porter's report ignores its first second in the same way.
     tab.open()

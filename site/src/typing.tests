@@ -128,6 +128,15 @@ test "after a mistake, a number is timed by the key that would send it, and drop
   expect answering_floor(tab) == (if floor > belongs_on { floor + 1 } else { floor })
 }
 
+test "just after a tea break, Enter forgets a waiting digit, and a second digit sends" {
+  set_time_limit(120s)
+  tab = open_tower(12)
+  press_keys(tab, "p escape 1 enter")
+  expect times_sent(tab) == 9 and tab.count(css(".typed")) == 0
+  press_keys(tab, "1 0")
+  expect times_sent(tab) == 10
+}
+
 test "a digit waits while the clock runs on, until the day ends" {
   set_time_limit(120s)
   tab = open_tower(12)
@@ -156,7 +165,7 @@ fn draw_step(edit dice: random.Rng) -> Step {
 }
 
 // The typing rules as README.md gives them, worked out on the floors' numbers as text.
-type Typist { waiting: Text = "", since_mistake: Duration = 1m }
+type Typist { waiting: Text = "", since_mistake: Duration = 1m, since_break: Duration = 1m }
 
 // Returns the floor that the visitor at the desk should be sent to, if any.
 fn Typist.follow(edit self, step: Step, floors: [Text], aimed: Text, in_line: Int) -> Text? {
@@ -170,13 +179,21 @@ fn Typist.follow(edit self, step: Step, floors: [Text], aimed: Text, in_line: In
     }
     :enter => order = if @waiting == "" { aimed } else { replace(edit @waiting, "") }
     :press_floor => order = aimed
-    :forget | :tea_break => @waiting = ""
+    :forget => @waiting = ""
+    :tea_break => {
+      @waiting = ""
+      @since_break = 0s
+    }
     :pick_next => if in_line > 1 { @waiting = "" }
     :aim => {}
-    :wait(time) => @since_mistake += time
+    :wait(time) => {
+      @since_mistake += time
+      @since_break += time
+    }
   }
 
   if in_line == 0 or not floors.has(order) or @since_mistake < 300ms { return none }
+  if step is :enter | :press_floor and @since_break < 300ms { return none }
   @waiting = ""
   order
 }
