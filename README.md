@@ -32,8 +32,9 @@ Every floor can be typed:
 Quick presses all count, except a second click on the same floor within 0.3 seconds. And for 0.3
 seconds after a mistake, however it was made, nobody is sent by a key, a click or a drop. A click, a
 drop or the space bar is timed as it's let go. A typed number is timed by the key that would send
-the visitor, and if that's too soon, the whole number is forgotten. All of these go by when you
-pressed or let go, however late the page gets to it.
+the visitor, and if that's too soon, the whole number is forgotten. For 0.3 seconds after a tea break
+ends, however it ends, Enter and the space bar send nobody, though digits, clicks and drops do. All
+of these go by when you pressed or let go, however late the page gets to it.
 
 Send someone wrong and they rejoin the line, while a new office is wedged in just above the one that
 they needed. The floors above it are renumbered. A streak draws a crowd, and building work shuts the
@@ -215,6 +216,8 @@ These are only tested:
 - Nobody is sent within 0.3 seconds of a mistake. Six ways of sending are tried after each of the
   six. Each way is also tried with presses that reach the page late or bunched, and so are a double
   click and the report's first second.
+- Enter and the space bar send nobody within 0.3 seconds of a tea break. Eight ways of ending one are
+  tried, and seven with late or bunched presses. A phone's Back button hasn't been tried.
 - A double click on "Start over" only asks, and declining leaves the day as it was.
 - A press picks the visitor who is drawn there. That's checked across a full lobby in eight windows,
   and with an emulated finger in the narrowest.

@@ -33,6 +33,9 @@ var half_typed: HalfTyped? = none
 // A mistake renumbers the floors, so an order hard on its heels was meant for the old directory.
 var mistake_made_at: PageTime? = none
 
+// A break hands the focus back to a floor, where the key that ended it may land again.
+var break_ended_at: PageTime? = none
+
 // Without the clock, a visitor comes in each time that one is sent, so only mistakes fill the
 // lobby.
 pub var has_clock = filing.reopened?.has_clock else true
@@ -169,6 +172,10 @@ pub fn send_from_desk(floor: Int, at: PageTime) {
   send(visitor.id, floor, at)
 }
 
+pub fn send_by_enter_or_space(floor: Int, at: PageTime) {
+  if not at.is_too_soon(@break_ended_at) { send_from_desk(floor, at) }
+}
+
 pub fn type_digit(digit: Digit, at: PageTime) {
   visitor = @at_desk else return
   if @is_over or @is_paused { return }
@@ -220,7 +227,10 @@ pub fn pause() {
   forget_digit()
 }
 
-pub fn resume() { @is_paused = false }
+pub fn resume(at: PageTime) {
+  @is_paused = false
+  @break_ended_at = at
+}
 
 task pause_on_leaving {
   run while @is_on_the_clock
@@ -241,7 +251,6 @@ pub fn start_over() {
   @architect = Dice.roll()
   @last_trip = none
   @last_mistake = none
-  @is_paused = false
   @chosen_id = none
   rewind_clock()
 }

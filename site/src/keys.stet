@@ -82,7 +82,7 @@ fn send_to_waiting_digit(enter: KeyEvent) {
   // Otherwise it would also press whatever has the focus.
   enter.prevent_default()
   day.forget_digit()
-  day.send_from_desk(floor, time_pressed(enter))
+  day.send_by_enter_or_space(floor, time_pressed(enter))
 }
 
 fn digit_of(event: KeyEvent) -> Digit? {

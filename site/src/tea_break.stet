@@ -1,8 +1,10 @@
 // The pause screen, which also has the rules.
+import browser
 import widgets/dialog
 import widgets/shortcuts
 import ./day
 import ./game { lobby_capacity }
+import ./haste { time_of }
 import ./keys
 
 // These two are functions so that the claims in app.stet can name them.
@@ -10,8 +12,18 @@ fn has_anything_to_lose() -> Bool { day.has_begun }
 
 fn demolish() { day.start_over() }
 
-action ask_to_start_over() {
+// dialog.confirm doesn't say when it was answered, but the window hears the click, even a key's.
+var latest_click = 0.0
+
+task time_clicks {
+  window.on_click(click => @latest_click = click.time_stamp, capture: true)
+}
+
+action ask_to_start_over(asked_at: F64) {
   skip if running
+
+  // Only in a page test does the window have another clock, and there no press is late.
+  shares_clock = asked_at == @latest_click
 
   if has_anything_to_lose() {
     directed = day.game.directed.with_noun("visitor", "visitors")
@@ -26,10 +38,20 @@ action ask_to_start_over() {
   }
 
   demolish()
+  day.resume(time_of(if shares_clock { @latest_click } else { window.performance.now() }))
 }
 
 pub view TeaBreak() {
-  <dialog.Dialog class="tea-break" aria-label="Tea break" on.close={day.resume()}>
+  // Escape or a click outside closes the dialog. So does a phone's Back button, with no press.
+  var closed_at: F64? = none
+
+  <dialog.Dialog
+    class="tea-break"
+    aria-label="Tea break"
+    on.keydown={if event.key == "Escape" { @closed_at = event.time_stamp }}
+    on.pointerup={if event.target_is_self { @closed_at = event.time_stamp }}
+    on.close={day.resume(time_of(@closed_at else window.performance.now()))}
+  >
     <h2>"Tea break"</h2>
     <ul>
       <li>"A form belongs on the " <strong>"highest floor whose sign fits it."</strong></li>
@@ -49,8 +71,10 @@ pub view TeaBreak() {
     </ul>
     <KeysHelp/>
     <footer class="row">
-      <button on.click={ask_to_start_over()}>"Start over"</button>
-      <button class="primary" autofocus on.click={day.resume()}>"Back to work"</button>
+      <button on.click={ask_to_start_over(event.time_stamp)}>"Start over"</button>
+      <button class="primary" autofocus on.click={day.resume(time_of(event.time_stamp))}>
+        "Back to work"
+      </button>
     </footer>
   </dialog.Dialog>
 }

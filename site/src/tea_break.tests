@@ -115,7 +115,7 @@ fn take_break(tab: BrowserTab, exit: Exit) {
     :enter | :space | :escape => tab.press(exit.name)
     :click => tab.click("Back to work")
     :outside => {
-      tab.point_at(css("html"), 5, 5)
+      tab.point_at(css(".tea-break"), -20, -20)
       tab.pointer_down()
       tab.pointer_up()
     }

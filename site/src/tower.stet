@@ -40,8 +40,8 @@ view Floor(office: Office, floor: Int) {
   fn press(click: PointerEvent) {
     at = time_of(click.time_stamp)
 
-    // Enter and Space come as clicks too, with a count of 0, and each of those is meant.
-    if click.click_count == 0 { return day.send_from_desk(floor, at) }
+    // Enter and Space come as clicks too, with a count of 0.
+    if click.click_count == 0 { return day.send_by_enter_or_space(floor, at) }
 
     // A double click mustn't also send the next visitor, whose form nobody has read.
     if at.is_too_soon(@clicked_at) { return }
