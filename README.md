@@ -56,6 +56,12 @@ brings it, and anyone who is waiting with it is given another. After 93 mistakes
 and the game ends at 96 floors, with a complete ministry in place of an overflowing lobby. An office
 with one case is marked "by mail only" at every size of window.
 
+The page is made for a browser's default font of up to 24 pixels. Up to that, every button and choice
+is in view or can be scrolled to, a memorandum shows at least three lines at once, and a form's words
+stay on it. Print grows with that font, and a window then gets the layout of a smaller one. In a window
+under 480 pixels wide it grows less, and at 320 not at all. The directory's signs go by the size of
+their floors, and not by that font.
+
 ## Working a week
 
 The opening memorandum offers "Work a week", with or without the clock, until the first visitor is
@@ -194,6 +200,8 @@ These are only tested:
 - A week's header, choices, report, marks, notices and review fit, or can be scrolled to, in the 17
   tightest windows. An office is marked as by mail in all 132. At the narrowest of each layout, the
   report is no taller than it was with a one-line opening.
+- With default fonts of 12, 16, 20 and 24 pixels, buttons can be reached, a memorandum shows three
+  lines and a form keeps its words. Seven screens are measured, in 32 pairs of a font and a window.
 - The days bring 15 to 35 visitors, and the ministry is complete at 96 floors.
 - The report and the "New" marks agree with the directory, and the report ignores its first second.
 - The morning's line agrees with the report's words, and its memorandum counts the new forms. A

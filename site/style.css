@@ -3,6 +3,10 @@
 @palette { color: #a8322a; gray: warm }
 
 :root {
+  /* Print follows the browser's default font, until the page would be under 20rem wide. Whatever
+     holds print grows with it, in rem, and so do the windows at which the layout changes, in em. */
+  font-size: min(1rem, max(16px, 5vw));
+
   --ink: #2b2833;
   --paper: #fbf5e4;
   --baize: #1f3d38;

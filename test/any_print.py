@@ -6,16 +6,18 @@ from support.layout import faults_with, hand_in_longest_form, work_day
 
 # Phones and laptops, and the smallest window of each layout with a font of 16 pixels and of 24.
 WINDOWS = {
-    12: [(320, 200), (420, 200), (525, 200), (525, 500), (788, 500)],
+    12: [(320, 200), (560, 200), (700, 560), (1050, 560)],
     16: [(320, 200), (440, 480), (560, 200), (700, 200), (700, 560), (700, 620), (700, 740), (1050, 560)],
-    20: [(320, 568), (400, 200), (700, 200), (875, 620), (1280, 720)],
+    20: [(320, 568), (400, 200), (700, 200), (875, 620), (875, 660)],
     24: [(320, 200), (390, 844), (480, 200), (660, 200), (720, 600), (840, 200), (844, 390), (1050, 200),
-         (1050, 680), (1050, 930), (1280, 800), (1575, 680), (1920, 1080)],
+         (1050, 680), (1050, 760), (1050, 930), (1280, 800), (1575, 680), (1575, 760), (1920, 1080)],
 }
 faults = []
 
 
 def measure(screen):
+    # The longest remark leaves the least room for the memorandum.
+    tab.ask("document.querySelectorAll('.remark').forEach(it => it.firstChild.data = '“They sent me back down. There were builders.”')")
     for font, windows in WINDOWS.items():
         for width, height in windows:
             faults.extend(f"{screen}, {fault}" for fault in faults_with(tab, font, width, height))

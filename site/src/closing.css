@@ -1,7 +1,7 @@
 .gallery {
   grid-area: 2 / 1 / -1 / -1;
   display: grid;
-  grid-template: minmax(0, 1fr) / minmax(0, 760px) 340px;
+  grid-template: minmax(0, 1fr) / minmax(0, 760px) max(340px, 21.25rem);
   justify-content: center;
   gap: 28px;
   padding: 24px;
@@ -37,19 +37,24 @@ dd { margin: 0; font: 700 1.2rem var(--font-heading); text-align: end }
   from { opacity: 0 }
 }
 
-@media (width < 700px) {
+@media (width < max(700px, 43.75em)) {
   .gallery { gap: 10px; padding: 10px }
 }
 
-@media (width < 560px) or ((width < 700px) and (height >= 480px)) {
+@media (width < max(560px, 35em)) or ((width < max(700px, 43.75em)) and (height >= max(480px, 30em))) {
   .gallery { grid-template: minmax(300px, 1fr) auto / 100% }
 }
 
-@media (width < 700px) or (height < 560px) {
+@media (width < max(700px, 43.75em)) or (height < max(560px, 320px + 15em)) {
   .review { grid-template-columns: 1fr 1fr; gap: 6px; padding: 10px 12px }
   .review > :global(:not(button)) { grid-column: 1 / -1 }
   button { padding-inline: 6px }
   h2 { font-size: 1.25rem }
   .critique, dd { font-size: 0.95rem }
   dl div { padding: 2px 0 }
+}
+
+/* A touch screen's buttons have larger print, which can be too wide for two side by side. */
+@media (pointer: coarse) {
+  button { white-space: normal }
 }

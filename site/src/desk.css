@@ -14,9 +14,9 @@
 
 .paper h2 { margin: 0; padding-bottom: 6px; border-bottom: 4px double; font-size: 0.9rem; letter-spacing: 0.06em; text-align: center; text-transform: uppercase }
 dl { display: block; margin: 0 }
-dl div { display: flex; align-items: center; height: clamp(36px, 7dvh, 58px) }
+dl div { display: flex; align-items: center; height: max(2.25rem, clamp(36px, 7dvh, 58px)) }
 dl div + div { border-top: 1px dotted }
-dt { flex: 0 0 68px; color: inherit; font-size: 0.8rem }
+dt { flex: 0 0 max(68px, 4.25rem); color: inherit; font-size: 0.8rem }
 dd { display: flex; align-items: center; gap: 8px; margin: 0; font-size: 1.45rem; font-weight: 700; line-height: 1.2; text-transform: uppercase; white-space: nowrap }
 dd :global(svg) { flex: none; font-size: 1.4em }
 .stamp { padding: 2px 8px; border: 4px double; border-radius: 6px; color: #8c1610; rotate: -4deg }
@@ -30,12 +30,17 @@ dd :global(svg) { flex: none; font-size: 1.4em }
   from { translate: 24px 30px; rotate: 5deg; opacity: 0 }
 }
 
-@media (width < 1050px) {
+@media (width < max(1050px, 65.625em)) {
   dd { font-size: 1.05rem }
 }
 
+/* With large print, the remark gives way to the memorandum before the form does. */
+@media (height < calc(160px + 25em)) {
+  .remark { display: none }
+}
+
 /* On a phone the form is one strip. */
-@media (width < 700px) or (height < 560px) {
+@media (width < max(700px, 43.75em)) or (height < max(560px, 320px + 15em)) {
   .desk { gap: 6px; padding: 6px 10px }
   .paper { padding: 0 8px; box-shadow: none; rotate: none }
   .paper h2, dt, .remark { display: none }
@@ -47,7 +52,7 @@ dd :global(svg) { flex: none; font-size: 1.4em }
 }
 
 /* The height is fixed, so that a longer memorandum doesn't move the floors. */
-@media (width < 560px) or ((width < 700px) and (height >= 480px)) {
-  .desk { height: 164px; background: #7a4a32 }
+@media (width < max(560px, 35em)) or ((width < max(700px, 43.75em)) and (height >= max(480px, 30em))) {
+  .desk { height: max(164px, 68px + 6rem); background: #7a4a32 }
   .lull { color: var(--paper) }
 }

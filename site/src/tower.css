@@ -23,7 +23,7 @@
   width: 100%;
 }
 
-.top { height: calc(var(--row) * 1.3) }
+.top { min-height: calc(var(--row) * 1.3) }
 
 /* A dotted line leads from each sign to its story. A long sign makes its floor taller. */
 .floor {

@@ -1,6 +1,6 @@
 """Drives the built page in Chromium, for what a page test can't do: ask about every pixel, set the
 browser's default font, or hand the page a press later than it was made."""
-import contextlib, functools, http.server, json, os, shutil, subprocess, sys, tempfile, threading, time
+import contextlib, functools, http.server, json, os, select, shutil, subprocess, sys, tempfile, threading, time
 
 # Reads down the directory for the first sign that fits the form on the desk, as player.tests does.
 RIGHT_FLOOR = """(() => {
@@ -14,6 +14,16 @@ RIGHT_FLOOR = """(() => {
   }))
 })()"""
 
+# Every run has the same luck, so that a failure repeats.
+LOADED_DICE = """{
+  let state = 1
+  crypto.getRandomValues = numbers => {
+    new Uint8Array(numbers.buffer, numbers.byteOffset, numbers.byteLength)
+      .forEach((_, at, bytes) => bytes[at] = (state = state * 48271 % 2147483647) >> 8)
+    return numbers
+  }
+}"""
+
 
 class Site(http.server.SimpleHTTPRequestHandler):
     def log_message(self, *_):
@@ -26,6 +36,8 @@ class Tab:
         self.unread, self.calls, self.session = b"", 0, {}
         target = self.call("Target.createTarget", url="about:blank")["targetId"]
         self.session = self.call("Target.attachToTarget", targetId=target, flatten=True)
+        self.call("Page.enable")
+        self.call("Page.addScriptToEvaluateOnNewDocument", source=LOADED_DICE)
         self.call("Emulation.setFocusEmulationEnabled", enabled=True)
         self.call("Emulation.setEmulatedMedia", features=[{"name": "prefers-reduced-motion", "value": "reduce"}])
         self.resize(1280, 800)
@@ -36,7 +48,9 @@ class Tab:
         self.orders.flush()
         while True:
             while b"\0" not in self.unread:
-                self.unread += self.replies.read1() or sys.exit("Chromium has gone")
+                if not select.select([self.replies], [], [], 30)[0]:
+                    raise TimeoutError(f"Chromium never answered {method}")
+                self.unread += os.read(self.replies.fileno(), 1 << 16) or sys.exit("Chromium has gone")
             text, self.unread = self.unread.split(b"\0", 1)
             reply = json.loads(text)
             if reply.get("id") == self.calls:
@@ -108,9 +122,17 @@ def open_browser():
                                    stdin=subprocess.PIPE, stdout=subprocess.PIPE)
         try:
             yield Tab(process.stdin, process.stdout, f"http://127.0.0.1:{server.server_port}")
+            return
+        except TimeoutError:
+            if "--again" in sys.argv:
+                raise
         finally:
             process.stdin.close()
             process.wait(30)
+
+    # Chromium locks up about once in ten thousand quick resizes, so that alone gets a second try.
+    print("Chromium stopped answering, so this starts again", flush=True)
+    os.execv(sys.executable, [sys.executable, "-B", sys.argv[0], "--again"])
 
 
 def report(faults):

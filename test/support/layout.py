@@ -4,8 +4,10 @@ import json, time
 FAULTS = """(() => {
   const faults = [], all = (selector, within = document) => [...within.querySelectorAll(selector)]
   const box = element => element.getBoundingClientRect()
+
+  // The page and a box in it each scroll by whole pixels.
   const isInside = (inner, outer) => inner.left >= outer.left - 1 && inner.right <= outer.right + 1
-    && inner.top >= outer.top - 1 && inner.bottom <= outer.bottom + 1
+    && inner.top >= outer.top - 2 && inner.bottom <= outer.bottom + 2
   const framesOf = element => element.matches('body, dialog') ? [] : [element.parentElement, ...framesOf(element.parentElement)]
     .filter(frame => getComputedStyle(frame).overflowY != 'visible')
 
@@ -67,9 +69,9 @@ def faults_with(tab, font, width, height):
 
 
 def hand_in_longest_form(tab):
-    """Reopens the saved week with the longest words on the form at the desk, and a long remark."""
+    """Reopens the saved week with the longest words on the form at the desk."""
     week = json.loads(tab.ask("localStorage.getItem('week')"))
-    week["game"]["lobby"][0].update(form={"color": "yellow", "stamp": "approved", "subject": "umbrellas"}, looks=0)
+    week["game"]["lobby"][0]["form"] = {"color": "yellow", "stamp": "approved", "subject": "umbrellas"}
     tab.open(json.dumps(week))
     tab.activate(".tea-break .primary")
     time.sleep(0.35)
