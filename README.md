@@ -88,8 +88,8 @@ last night's callers. They stand in the report's order and hold the forms that i
 are the same. They are three of that day's visitors, and from then on are like anyone else. No caller
 comes back twice, and those who come later in the day are drawn as usual. If the night left a
 caller's form going by mail, they come back in their place with another, and the morning's
-memorandum says so. A reload, at the report or in the morning, never changes who is waiting, their
-forms or their order.
+memorandum says so. The porter doesn't avoid forms that will go by mail. A reload, at the report or in
+the morning, never changes who is waiting, their forms or their order.
 
 **The end.** The week ends with an overflow, with Friday's last visitor, or at 96 floors. If that's
 at night, the porter stops and leaves no report. The portrait names the last day worked and marks
@@ -100,8 +100,9 @@ asks first once anyone has been sent that week.
 
 **Keeping it.** From its first send, a week is saved at every send, arrival, night and morning.
 Reopening the page brings it back as last saved, in a tea break, or at the same report or portrait.
-A drag, a waiting digit and which visitor was picked are forgotten. Starting over, or starting anew
-from the portrait, discards it.
+A reload puts the week's clock back to its last save, even if that wins time. A drag, a waiting digit
+and which visitor was picked are forgotten. Starting over, or starting anew from the portrait,
+discards it.
 
 Tabs share one save, and don't follow each other. A tab may replace or discard the saved week only if
 that's the very save that it last read or wrote. If nothing is saved, any tab may save. Otherwise it
@@ -117,12 +118,6 @@ reload until a save works.
 
 A week that was saved before callers came back still opens. If it was saved during a day, its line is
 as it was, and if at a report, the callers come back next morning.
-
-**An open question.** A caller is meant to come back with the form that the report gave, but the
-porter can leave that form with an office to itself. Sending it wrong could then build no office
-with a proper share, which SPEC.md requires. So the rule about mail wins, and that caller holds
-another form. In 200 simulated weeks with no mistakes, that was one caller in 24 on Tuesday, and two
-in five by Friday. Should the porter avoid such forms where he can?
 
 ## The rules, and how they're kept
 

@@ -63,6 +63,18 @@ test "an arrival is saved, with the streak and the pace" {
   expect becomes_true(4s, () => figures(tab).ends_with("10/10"))
 }
 
+test "a reload puts the clock back to the last save, even if that wins time" {
+  set_time_limit(120s)
+  tab = open_week()
+  tab.press("1")
+  wait(7s)
+  reload_and_resume(tab)
+  wait(7.8s)
+  expect figures(tab) == "Monday, 15 to go, 0, 4, 3/10"
+  wait(400ms)
+  expect figures(tab) == "Monday, 15 to go, 0, 4, 4/10"
+}
+
 test "a week without the clock comes back without it, and forgets a waiting digit" {
   set_time_limit(120s)
   tab = open_week(has_clock: false)
