@@ -5,7 +5,7 @@ someone wrong. It's a page of HTML and SVG, written in Stet. Stet's pages are ex
 one has been tried only in Chromium.
 
     stet run --watch    # serves the page and prints its address; needs Node 22.15 or later
-    stet test           # most of the page's tests need Chromium
+    stet test           # the page's tests need Chromium
     stet test --scripts # also runs the scripts in test/, which need Python 3 and Chromium
     stet prove
     stet release        # writes the site to site/dist
