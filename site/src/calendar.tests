@@ -1,7 +1,8 @@
 // The days of a week, as they're played on the page.
-import test_tabs { becomes_true, css, open_tab, wait }
+import test_tabs { css, open_tab, wait }
 import ./player {
-  direct, figures, finish_day, leave_report, open_week, send_right, send_wrong, work_days,
+  demolish_tower, direct, figures, open_before_last_visitor, open_week, send_right, send_wrong,
+  work_days,
 }
 
 with test_tabs
@@ -60,9 +61,7 @@ test "each morning the clock waits for the first visitor, and the streak and pac
 
 test "a day's memorandum and building work don't outlast the night, but the numbering does" {
   set_time_limit(120s)
-  tab = open_week()
-  direct(tab, 14)
-  expect becomes_true(10s, () => tab.is_visible(css(".paper")))
+  tab = open_before_last_visitor()
   send_wrong(tab)
   work_days(tab, 1)
   expect tab.texts(css(".memo h2")) == ["Good morning"] and tab.texts(css(".door")) == ["Max. 10"]
@@ -85,8 +84,6 @@ test "Start over asks on a morning when nobody has yet been sent" {
   expect tab.screen() == before
 
   tab.click("Tea break")
-  tab.click("Start over")
-  wait(1s)
-  tab.click("Demolish it")
+  demolish_tower(tab, hesitation: 1s)
   expect figures(tab) == "Monday, 15 to go, 0, 3, 3/10" and tab.is_enabled("Work a week")
 }

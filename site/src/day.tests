@@ -1,5 +1,5 @@
 import test_tabs { BrowserTab, becomes_true, css, open_tab, wait }
-import ./player { right_floor, send_right, send_wrong, tallies }
+import ./player { demolish_tower, right_floor, send_right, send_wrong, tallies }
 
 with test_tabs
 
@@ -51,8 +51,7 @@ test "starting over leaves nothing of the old day" {
   send_right(tab)
   send_wrong(tab)
   tab.click("Tea break")
-  tab.click("Start over")
-  tab.click("Demolish it")
+  demolish_tower(tab)
   wait(1m)
   expect tallies(tab) == ["0", "3", "3/10"]
   expect tab.is_visible("To the new clerk") and tab.texts(css(".door")) == ["Max. 10"]

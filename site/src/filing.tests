@@ -1,10 +1,10 @@
 import random
 import test_tabs { BrowserTab, becomes_true, css, open_tab, role, wait }
-import ./saved_week { tuesday }
 import ./player {
-  direct, directed, figures, finish_day, give_up, leave_report, open_week, reload_and_resume,
-  right_floor, send_right, send_wrong, work_days,
+  demolish_tower, direct, directed, figures, finish_day, give_up, leave_report, open_week,
+  reload_and_resume, right_floor, send_right, send_wrong, work_days,
 }
+import ./saved_week { tuesday }
 
 with test_tabs
 
@@ -108,9 +108,7 @@ test "a single day, a week that hasn't begun and one that was demolished all beg
     else => {
       tab.click("Work a week")
       work_days(tab, 1)
-      tab.press("p")
-      tab.click("Start over")
-      tab.click("Demolish it")
+      demolish_tower(tab)
     }
   }
 
@@ -144,12 +142,6 @@ const other_tab =
   "Another tab has saved a week, so this one isn't being saved. Reload to go on with that one."
 
 fn notices(tab: BrowserTab) -> List<Text> { tab.texts(css(".notice")) }
-
-fn demolish(tab: BrowserTab) {
-  if not tab.is_visible("Back to work") { tab.press("p") }
-  tab.click("Start over")
-  tab.click("Demolish it")
-}
 
 fn figures_in_new_tab() -> Text {
   tab = open_tab("/")
@@ -189,7 +181,7 @@ test "starting over in an old tab begins afresh in that tab only" {
   set_time_limit(240s)
   is_at_portrait = each(false, true)
   tab = tab_left_behind(is_at_portrait: is_at_portrait)
-  if is_at_portrait { tab.click("Start a new week") } else { demolish(tab) }
+  if is_at_portrait { tab.click("Start a new week") } else { demolish_tower(tab) }
   wait(1s)
   expect figures(tab) == "Monday, 15 to go, 0, 3, 3/10" and notices(tab) == []
   send_right(tab)
@@ -207,7 +199,7 @@ test "a week that's begun in an old tab isn't saved until the other tab's is dem
   expect notices(older) == [other_tab]
   expect figures_in_new_tab() == "Tuesday, 20 to go, 15, 6, 3/10"
 
-  demolish(newer)
+  demolish_tower(newer)
   send_right(older)
   expect notices(older) == [] and figures_in_new_tab() == "Monday, 13 to go, 2, 3, 1/10"
 }
@@ -224,7 +216,7 @@ test "a tab whose save has failed can still replace and discard its last good on
   expect notices(tab) == []
   tab.reload()
   expect figures(tab) == "Monday, 12 to go, 3, 3, 3/10"
-  demolish(tab)
+  demolish_tower(tab)
   expect tab.stored(:local, "week") is none
 }
 
@@ -254,7 +246,7 @@ test "whatever three tabs do, each replaces or discards only the save that it ha
         if saved is none { tab.click("Play without the clock") }
       }
       1 => if clerk.directed > 0 {
-        demolish(tab)
+        demolish_tower(tab)
         outcomes.add("demolished {may_write}")
         if may_write { saved = none }
         clerk = Clerk { seen: clerk.seen }
@@ -298,8 +290,7 @@ test "starting over in a tab that has saved nothing leaves another tab's week al
   tab = open_week(has_clock: false)
   send_wrong(tab)
   if not other.is_visible("Back to work") { other.press("p") }
-  other.click("Start over")
-  if not is_week { other.click("Demolish it") }
+  if is_week { other.click("Start over") } else { demolish_tower(other) }
   reload_and_resume(tab)
   expect figures(tab) == "Monday, 15 to go, 0, 4, 4/10"
 }

@@ -1,8 +1,8 @@
 // The porter's callers come back in the morning.
 import test_tabs { BrowserTab, css, wait }
 import ./player {
-  direct, figures, finish_day, leave_report, open_saved, open_week, parts_of, reload_and_resume,
-  right_floor, seems_to_fit, send_right, send_wrong,
+  demolish_tower, direct, figures, finish_day, leave_report, open_saved, open_week, parts_of,
+  reload_and_resume, right_floor, seems_to_fit, send_right, send_wrong,
 }
 
 with test_tabs
@@ -205,9 +205,7 @@ test "a morning that was saved with three strangers comes back with them" {
 
 test "after a Tuesday is demolished, Monday opens with its usual three" {
   tab = open_morning_after(monday_night)
-  tab.press("p")
-  tab.click("Start over")
-  tab.click("Demolish it")
+  demolish_tower(tab)
   expect figures(tab) == "Monday, 15 to go, 0, 3, 3/10"
   expect line(tab) == [
     "a blue form stamped Approved about hats",

@@ -1,5 +1,5 @@
 import test_tabs { BrowserTab, css, open_tab }
-import ./player { direct, give_up, send_right, send_wrong, work_days }
+import ./player { demolish_tower, direct, give_up, send_right, send_wrong, work_days }
 
 with test_tabs
 
@@ -69,9 +69,7 @@ test "a week that's given up isn't noted" {
   tab = open_tab("/")
   tab.click("Work a week")
   direct(tab, 3)
-  tab.press("p")
-  tab.click("Start over")
-  tab.click("Demolish it")
+  demolish_tower(tab)
   direct(tab, 1)
   give_up()
   expect tab.texts(css(".best")) == ["Your best week against the clock: 1 directed, 0 mistakes"]

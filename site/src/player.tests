@@ -53,10 +53,22 @@ pub fn answering_floor(tab: BrowserTab) -> Int? {
 // Leaves the desk for long enough that the lobby overflows.
 pub fn give_up() { wait(70s) }
 
+pub fn wait_for_form(tab: BrowserTab) {
+  expect becomes_true(10s, () => tab.is_visible(css(".paper")))
+}
+
+// Starts over from a tea break, taking one if need be, and says yes to the question.
+pub fn demolish_tower(tab: BrowserTab, hesitation: Duration = 0s) {
+  if not tab.is_visible("Back to work") { tab.press("p") }
+  tab.click("Start over")
+  wait(hesitation)
+  tab.click("Demolish it")
+}
+
 // Sends visitors right until the form on the desk belongs on this floor.
 pub fn serve_until_form_for(tab: BrowserTab, floor: Int) {
   for _ in 0..100 {
-    expect becomes_true(10s, () => tab.is_visible(css(".paper")))
+    wait_for_form(tab)
     if right_floor(tab) == floor { return }
     send_right(tab)
   }
@@ -98,7 +110,7 @@ pub fn figures(tab: BrowserTab) -> Text { (tab.texts(css(".today > *")) + tallie
 // Sends this many visitors right, waiting for them if need be.
 pub fn direct(tab: BrowserTab, visitors: Int) {
   for _ in 0..visitors {
-    expect becomes_true(15s, () => tab.is_visible(css(".paper")))
+    wait_for_form(tab)
     send_right(tab)
   }
 }
@@ -119,4 +131,12 @@ pub fn work_days(tab: BrowserTab, days: Int) {
     finish_day(tab)
     leave_report(tab)
   }
+}
+
+// Opens a week, and works until Monday's last visitor is at the desk.
+pub fn open_before_last_visitor() -> BrowserTab {
+  tab = open_week()
+  direct(tab, 14)
+  wait_for_form(tab)
+  tab
 }

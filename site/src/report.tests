@@ -1,16 +1,10 @@
-import test_tabs { BrowserTab, becomes_true, css, wait }
+import test_tabs { BrowserTab, css, wait }
 import ./player {
-  direct, figures, finish_day, leave_report, open_week, right_floor, seems_to_fit, send_wrong,
+  figures, finish_day, leave_report, open_before_last_visitor, open_week, parts_of, right_floor,
+  seems_to_fit, send_wrong,
 }
 
 with test_tabs
-
-fn open_before_last_visitor() -> BrowserTab {
-  tab = open_week()
-  direct(tab, 14)
-  expect becomes_true(10s, () => tab.is_visible(css(".paper")))
-  tab
-}
 
 test "the report outlasts the presses that ended the day, and then stays until it's left" {
   set_time_limit(120s)
@@ -62,9 +56,7 @@ fn marked_offices(tab: BrowserTab) -> List<Text> {
 fn office_in(entry: Str) -> Text {
   (form, some(office)) = entry.cut_text(". So ") else panic("an entry has two sentences")
   (_, some(sign)) = office.cut_text("for: ") else panic("an entry ends with a sign")
-  [_, _, _, color, _, _, stamp, _, subject, ..] =
-    form.lower_ascii().words().map(Text).list() else panic("that isn't a form")
-  expect seems_to_fit(sign, [color, stamp, if subject == "the" { "the moon" } else { subject }])
+  expect parts_of(form).size == 3 and seems_to_fit(sign, parts_of(form))
   office
 }
 

@@ -1,5 +1,5 @@
 import test_tabs { BrowserTab, css, open_tab, wait }
-import ./player { tallies }
+import ./player { demolish_tower, tallies }
 
 with test_tabs
 
@@ -37,8 +37,7 @@ test "the question says what would be lost, and declining it leaves the day as i
 test "demolishing starts a new day, which can be started over without a question" {
   tab = open_begun_day()
   tab.click("Tea break")
-  tab.click("Start over")
-  tab.click("Demolish it")
+  demolish_tower(tab)
   expect tallies(tab) == ["0", "3", "3/10"] and not tab.is_visible("Back to work")
 
   tab.click("Tea break")

@@ -2,6 +2,7 @@ import random
 import test_tabs { BrowserTab, becomes_true, css, wait }
 import ./player {
   answering_floor, directed, open_tower, right_floor, send_right, serve_until_form_for, tallies,
+  wait_for_form,
 }
 
 with test_tabs
@@ -90,7 +91,7 @@ test "a digit isn't kept for the next visitor, when its own is sent in another w
       else => tab.drag(css(".paper"), floor)
     }
 
-    expect becomes_true(10s, () => tab.is_visible(css(".paper")))
+    wait_for_form(tab)
     tab.press("0")
     expect tallies(tab)[..2] == ["{way + 1}", "12"]
   }
@@ -102,7 +103,7 @@ test "no digit waits at an empty desk" {
   for _ in 0..3 { send_right(tab) }
   expect tab.is_visible("Nobody is waiting. Enjoy it.")
   tab.press("1")
-  expect becomes_true(10s, () => tab.is_visible(css(".paper")))
+  wait_for_form(tab)
   tab.press("0")
   expect tallies(tab)[..2] == ["3", "12"]
 }
