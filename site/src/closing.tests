@@ -41,6 +41,19 @@ test "the portrait has every office on its floor, the crowd, and the day's figur
   expect tallies(tab) == ["0", "3", "3/10"] and tab.is_visible("Floor 2: Blue forms")
 }
 
+test "the tenth visitor directed earns a new rank, and eight offices upset the architect" {
+  set_time_limit(120s)
+  (visitors, title) = each((9, "Decorative Obstacle"), (10, "Junior Pointer"))
+  tab = open_tab("/")
+  tab.click("Play without the clock")
+  direct(tab, visitors)
+  for _ in 0..8 { send_wrong(tab) }
+  wait(2s)
+  expect tab.texts(css(".review dd")) == ["{visitors}", "8", title]
+  expect tab.texts(css(".critique")) == ["The architect has asked for her name to be taken off it."]
+  expect tab.count(css(".best")) == 0
+}
+
 test "the portrait can be saved as a picture" {
   tab = open_tab("/")
   play_short_day(tab)
@@ -92,6 +105,18 @@ test "no night follows Friday, and a week without the clock sets no record" {
 
   tab.click("Start a new week")
   expect figures(tab) == "Monday, 15 to go, 0, 3, 3/10"
+}
+
+test "a week with no mistake leaves all of the building to the porter" {
+  set_time_limit(240s)
+  tab = open_week(has_clock: false)
+  work_days(tab, 4)
+  finish_day(tab)
+  wait(2s)
+  expect tab.texts(css(".critique"))
+    == ["Not one mistake all week. The night porter has had to do everything himself."]
+  expect tab.texts(css(".review dd"))[..3] == ["125", "0", "12"]
+  expect tab.texts(css(".inscription")) == ["Friday · 15 floors · 125 visitors directed"]
 }
 
 test "an overflow on Wednesday ends the week, and the portrait marks the porter's six offices" {

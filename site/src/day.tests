@@ -57,6 +57,21 @@ test "starting over leaves nothing of the old day" {
   expect tab.is_visible("To the new clerk") and tab.texts(css(".door")) == ["Max. 10"]
 }
 
+test "the lobby glows once eight are waiting, and starting over leaves the clock off" {
+  set_time_limit(120s)
+  tab = open_tab("/")
+  tab.click("Play without the clock")
+  for _ in 0..4 { send_wrong(tab) }
+  expect tallies(tab)[2] == "7/10" and tab.count(css(".lobby.crowded")) == 0
+  send_wrong(tab)
+  expect tallies(tab)[2] == "8/10" and tab.count(css(".lobby.crowded")) == 1
+
+  demolish_tower(tab)
+  send_right(tab)
+  wait(1m)
+  expect tallies(tab) == ["1", "3", "3/10"]
+}
+
 test "without the clock, one visitor comes for each that's sent, and eight mistakes end the day" {
   tab = open_tab("/")
   tab.click("Play without the clock")

@@ -86,6 +86,16 @@ test "a week without the clock comes back without it, and forgets a waiting digi
   expect figures(tab) == "Monday, 15 to go, 0, 10, 10/10" and tab.count(css(".typed")) == 0
 }
 
+test "a reload forgets which visitor was picked" {
+  tab = open_week(has_clock: false)
+  send_right(tab)
+  tab.click("Visitor 2, with a pink form stamped Secret about cheese")
+  expect tab.texts(css(".paper dd")) == ["pink", "Secret", "cheese"]
+  reload_and_resume(tab)
+  expect tab.texts(css(".paper dd")) == ["yellow", "Urgent", "geese"]
+  expect figures(tab) == "Monday, 14 to go, 1, 3, 3/10"
+}
+
 test "a week that has ended comes back at its portrait, until a new one is started" {
   set_time_limit(120s)
   tab = open_week()
@@ -202,6 +212,35 @@ test "a week that's begun in an old tab isn't saved until the other tab's is dem
   demolish_tower(newer)
   send_right(older)
   expect notices(older) == [] and figures_in_new_tab() == "Monday, 13 to go, 2, 3, 1/10"
+}
+
+test "a week that an old tab can't save is still noted as the best" {
+  set_time_limit(120s)
+  older = open_tab("/")
+  newer = open_week(has_clock: false)
+  send_right(newer)
+  newer.close()
+  older.click("Work a week")
+  direct(older, 2)
+  give_up()
+  expect older.texts(css(".review .notice")) == [other_tab]
+  expect older.texts(css(".best")) == ["Your best week against the clock: 2 directed, 0 mistakes"]
+
+  older.reload()
+  expect figures(older) == "Monday, 14 to go, 1, 3, 3/10" and older.is_visible("Back to work")
+}
+
+test "a save that's damaged during play is left alone, until a reload discards it" {
+  tab = open_week(has_clock: false)
+  send_right(tab)
+  tab.store(:local, "week", "damaged")
+  send_right(tab)
+  expect figures(tab) == "Monday, 13 to go, 2, 3, 3/10" and notices(tab) == [other_tab]
+  expect tab.stored(:local, "week") == "damaged"
+
+  tab.reload()
+  expect notices(tab) == ["Your saved week couldn't be brought back."]
+  expect figures(tab) == "0, 3, 3/10" and tab.stored(:local, "week") is none
 }
 
 test "a tab whose save has failed can still replace and discard its last good one" {

@@ -44,6 +44,22 @@ test "an Enter that's held from the last send doesn't leave the report" {
   expect figures(tab) == "Tuesday, 20 to go, 15, 6, 3/10"
 }
 
+test "at the report, P does nothing, but the header's button opens a tea break" {
+  set_time_limit(120s)
+  tab = open_week()
+  finish_day(tab)
+  entries = tab.texts(css(".report li"))
+  tab.press("p")
+  expect not tab.is_visible("Back to work")
+  tab.click("Tea break")
+  tab.click("Back to work")
+  expect tab.texts(css(".report li")) == entries and entries.size == 3
+
+  wait(1s)
+  tab.click("Open on Tuesday")
+  expect figures(tab) == "Tuesday, 20 to go, 15, 6, 3/10"
+}
+
 // What the report should say of each floor that's marked, going by the directory.
 fn marked_offices(tab: BrowserTab) -> List<Text> {
   tab.texts(css(".floor:has(.new) .floor-number")).map(floor => {

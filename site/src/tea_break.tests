@@ -1,5 +1,5 @@
 import test_tabs { BrowserTab, css, open_tab, wait }
-import ./player { demolish_tower, tallies }
+import ./player { demolish_tower, open_week, tallies }
 
 with test_tabs
 
@@ -12,6 +12,18 @@ fn open_begun_day() -> BrowserTab {
 }
 
 fn question(tab: BrowserTab) -> List<Text> { tab.texts(css("dialog.confirm p")) }
+
+test "the break's last rule says how a day ends, or how a week does" {
+  is_week = each(false, true)
+  tab = if is_week { open_week() } else { open_tab("/") }
+  tab.press("p")
+  expect tab.texts(css(".tea-break > ul > li")).last()
+    == (if is_week {
+      "A day is finished once all of its visitors have been sent right. The week ends on Friday, or when more than 10 people are waiting."
+    } else {
+      "The day ends when more than 10 people are waiting."
+    })
+}
 
 test "the question says what would be lost, and declining it leaves the day as it was" {
   set_time_limit(120s)
