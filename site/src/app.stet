@@ -31,7 +31,7 @@ claim never uses Game.work_night except [day.send]
 claim never uses Game.open_next_day except [Report]
 
 // A fresh game or directory is made only as the page loads, or for a new day.
-claim never uses Game.new except [day.game_on_loading, day.start_over]
+claim never uses Game.new except [day.progress_on_loading, day.start_over]
 claim never uses Directory.new except [Game.new]
 
 // A saved week is discarded only by starting over, or if it couldn't be read.
@@ -110,7 +110,7 @@ view Header() {
     }
     <dl class="tallies">
       <div><dt>"Directed"</dt><dd>"{day.game.directed}"</dd></div>
-      <div><dt>"Floors"</dt><dd>"{day.game.directory.floors()}"</dd></div>
+      <div><dt>"Floors"</dt><dd>"{day.directory.floors()}"</dd></div>
       <div><dt>"Waiting"</dt><dd>"{day.game.lobby.size}/{lobby_capacity}"</dd></div>
     </dl>
     <div class="controls">

@@ -64,7 +64,7 @@ fn floor_at(point: Point) -> Int? {
   // A floor that has been scrolled out of sight may lie behind the lobby.
   if not is_over("#tower", point) { return none }
 
-  for floor in 1..=day.game.directory.floors() {
+  for floor in 1..=day.directory.floors() {
     if is_over("#floor-{floor}", point) { return floor }
   }
 

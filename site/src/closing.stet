@@ -43,7 +43,7 @@ pub view Closing(ending: Ending) {
   <div class="gallery">
     <div class="wall">
       <Zoomable label="Your tower" fills={true}>
-        <Portrait game={day.game} architect={day.architect}/>
+        <Portrait game={day.game} architect={day.seed}/>
       </Zoomable>
     </div>
     <article class="review">

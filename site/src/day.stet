@@ -3,9 +3,8 @@ import ./dice { Dice }
 import ./filing
 import ./game { Game, Mistake, Visitor, early_birds }
 import ./haste { PageTime }
-import ./pace
 import ./personnel { WeekScore }
-import ./saved_week { SavedWeek }
+import ./progress { Progress }
 import ./sounds
 import ./typing { Digit, read_digit }
 
@@ -16,13 +15,8 @@ data HalfTyped { digit: Digit, visitor_id: Int }
 
 const tick = 100ms
 
-pub var game = game_on_loading()
-
-// This seeds the look of the day's new floors, and the callers who come back each morning.
-pub var architect = filing.reopened?.architect else Dice.roll()
-
+var progress = progress_on_loading()
 pub var last_trip: Trip? = none
-pub var last_mistake: Mistake? = filing.reopened?.memorandum
 
 pub var is_paused =
   filing.reopened is some(week) and week.game.ending is none and not week.game.is_night()
@@ -36,13 +30,13 @@ var mistake_made_at: PageTime? = none
 // A break hands the focus back to a floor, where the key that ended it may land again.
 var break_ended_at: PageTime? = none
 
-// Without the clock, a visitor comes in each time that one is sent, so only mistakes fill the
-// lobby.
-pub var has_clock = filing.reopened?.has_clock else true
-
-var time_open: Duration = filing.reopened?.time_open else 0s
-var until_next_visitor: Duration = filing.reopened?.until_next_visitor else pace.first_gap
-var building_work_left: Duration = filing.reopened?.building_work_left else 0s
+// Views read `progress` through these, so that a tick of the clock redraws nothing, and the floors'
+// cases are worked out again only when the directory changes.
+pub live game = @progress.game
+pub live directory = @game.directory
+pub live seed = @progress.seed
+pub live memorandum = @progress.memorandum
+pub live has_clock = @progress.has_clock
 
 // The visitor whose form is on the desk: the one that was picked, or else the first in line.
 pub live at_desk: Visitor? =
@@ -52,23 +46,17 @@ pub live has_begun = @game.has_begun()
 pub live is_week = @game.weekday is not none
 pub live is_night = @game.is_night()
 pub live is_over = @game.ending is not none
-pub live is_building = @building_work_left > 0s
+pub live is_building = @progress.is_building()
+live is_on_the_clock = @progress.is_on_the_clock()
 pub live waiting_digit: Digit? = @half_typed?.digit
-
-// Each day's clock waits for its first visitor to be sent, so that there's time to read the page.
-live has_begun_today =
-  @game.directed > (@game.weekday?.visitors_by_morning() else 0) or @last_mistake is not none
-
-live is_on_the_clock = @has_clock and @has_begun_today and not @is_night
 
 // No proof follows a var, so this watches for an old game being put back, or a change that the
 // player isn't told of: the memorandum is always about the newest office, where it now stands,
 // unless the porter built that.
-tested claim match @last_mistake {
-  some(mistake) => mistake.opened.id == @game.directory.floors() - 1
-    and @game.directory.offices.get(mistake.opened_on - 1) == mistake.opened
-  none =>
-    @game.mistakes == 0 or @game.late_callers.last()?.office_id == @game.directory.floors() - 1
+tested claim match @memorandum {
+  some(mistake) => mistake.opened.id == @directory.floors() - 1
+    and @directory.offices.get(mistake.opened_on - 1) == mistake.opened
+  none => @game.mistakes == 0 or @game.late_callers.last()?.office_id == @directory.floors() - 1
 }
 
 // A digit waits only during play, and only while the visitor that it was typed for is at the desk.
@@ -78,21 +66,21 @@ tested claim if @half_typed is some(typed) {
 
 // From a week's first send, nothing happens in it that isn't handed over to be saved.
 tested claim if @is_week and @has_begun {
-  filing.latest?.game == @game and filing.latest?.memorandum == @last_mistake
+  filing.latest?.game == @game and filing.latest?.memorandum == @memorandum
 }
 
 // A claim can't name a var's first value, so the one in app.stet names this.
-fn game_on_loading() -> Game { filing.reopened?.game else opening_game() }
+fn progress_on_loading() -> Progress { filing.reopened else fresh_progress(true) }
 
-fn opening_game() -> Game {
+fn fresh_progress(has_clock: Bool) -> Progress {
   var opening = Game()
   for _ in 0..early_birds { opening.admit(Dice.roll()) }
-  opening
+  Progress.at_opening(opening, Dice.roll(), has_clock)
 }
 
-pub fn set_clock(is_on: Bool) { @has_clock = is_on }
+pub fn set_clock(is_on: Bool) { @progress.has_clock = is_on }
 
-pub fn set_week(is_on: Bool) { @game.choose_week(is_on) }
+pub fn set_week(is_on: Bool) { @progress.game.choose_week(is_on) }
 
 pub fn choose(id: Int) {
   if id != @half_typed?.visitor_id { forget_digit() }
@@ -104,45 +92,37 @@ pub fn send(id: Int, floor: Int, at: PageTime) {
   if @is_over or @is_paused or at.is_too_soon(@mistake_made_at) { return }
 
   visitor = @game.lobby[place]
-  office_id = @game.directory.office_on(floor).id
-  verdict = @game.send(place, floor, Dice.roll())
+  office_id = @directory.office_on(floor).id
+  verdict = @progress.game.send(place, floor, Dice.roll())
   @last_trip = Trip { visitor, office_id, was_right: verdict is :right }
   @chosen_id = none
   forget_digit()
   match verdict {
     :right => commend()
-    :wrong(mistake) => call_the_builders(mistake, at)
+    :wrong(mistake) => reprimand(mistake, at)
   }
 
-  if not @has_clock { @game.admit(Dice.roll()) }
+  // Without the clock, one comes in for each that's sent, so only mistakes fill the lobby.
+  if not @has_clock { @progress.game.admit(Dice.roll()) }
   if @is_night { hand_over_to_porter() }
-  keep_records()
+
+  // The news of a damaged save goes at the first send.
+  if @is_week { record_week() } else { filing.withdraw_notice() }
 }
 
-fn keep_records() {
-  if not @is_week { return filing.withdraw_notice() }
-
+fn record_week() {
   if @is_over and @has_clock {
     personnel.note_week(WeekScore { directed: @game.directed, mistakes: @game.mistakes })
   }
 
-  filing.save(SavedWeek {
-    game: @game,
-    architect: @architect,
-    memorandum: @last_mistake,
-    has_clock: @has_clock,
-    time_open: @time_open,
-    until_next_visitor: @until_next_visitor,
-    building_work_left: @building_work_left,
-  })
+  filing.save(@progress)
 }
 
 fn hand_over_to_porter() {
-  @game.work_night(Dice.roll())
+  @progress.game.work_night(Dice.roll())
 
-  // His offices renumber the floors that the memorandum names.
-  @last_mistake = none
-  rewind_clock()
+  // The memorandum goes with the day's clock, since his offices renumber the floors that it names.
+  @progress = Progress.at_opening(@game, @seed, @has_clock)
 }
 
 pub fn open_next_day() {
@@ -151,8 +131,8 @@ pub fn open_next_day() {
 
   if not @is_night { return }
 
-  @game.open_next_day(@architect)
-  keep_records()
+  @progress.game.open_next_day(@seed)
+  record_week()
 }
 
 fn commend() {
@@ -160,10 +140,9 @@ fn commend() {
   if @has_clock and not @is_week { personnel.note_score(@game.directed) }
 }
 
-fn call_the_builders(mistake: Mistake, at: PageTime) {
+fn reprimand(mistake: Mistake, at: PageTime) {
   sounds.groan_and_hammer()
-  @last_mistake = mistake
-  if @has_clock { @building_work_left = pace.building_work }
+  @progress.call_the_builders(mistake)
   @mistake_made_at = at
 }
 
@@ -180,7 +159,7 @@ pub fn type_digit(digit: Digit, at: PageTime) {
   visitor = @at_desk else return
   if @is_over or @is_paused { return }
 
-  reading = read_digit(@waiting_digit, digit, @game.directory.floors())
+  reading = read_digit(@waiting_digit, digit, @directory.floors())
   forget_digit()
   match reading {
     :waits => @half_typed = HalfTyped { digit, visitor_id: visitor.id }
@@ -200,26 +179,18 @@ task run_clock {
 
   loop {
     await sleep(tick)
-    @time_open += tick
-    if @is_building { @building_work_left -= tick } else { mind_the_door() }
+    pass_time(tick)
   }
 }
 
-fn mind_the_door() {
-  if not @game.expects_more() { return }
-
-  if @game.lobby.is_empty() {
-    @until_next_visitor = min(@until_next_visitor, pace.longest_lull)
-  }
-
-  @until_next_visitor -= tick
-  if @until_next_visitor > 0s { return }
+fn pass_time(time: Duration) {
+  is_visitor_due = @progress.pass_time(time)
+  if not is_visitor_due { return }
 
   sounds.open_door()
-  @game.admit(Dice.roll())
+  @progress.admit_due_visitor(Dice.roll())
   if @is_over { forget_digit() }
-  @until_next_visitor = pace.gap_between_visitors(@time_open, @game.streak)
-  keep_records()
+  if @is_week { record_week() }
 }
 
 pub fn pause() {
@@ -246,17 +217,8 @@ pub fn start_over() {
   filing.withdraw_notice()
 
   was_week = @is_week
-  @game = opening_game()
+  @progress = fresh_progress(@has_clock)
   set_week(was_week)
-  @architect = Dice.roll()
   @last_trip = none
-  @last_mistake = none
   @chosen_id = none
-  rewind_clock()
-}
-
-fn rewind_clock() {
-  @time_open = 0s
-  @until_next_visitor = pace.first_gap
-  @building_work_left = 0s
 }

@@ -1,6 +1,7 @@
 // Keeps the week in the browser. It isn't in a storage.slot, since a tab plays its own week and
 // has no use for another's saves.
-import ./saved_week { SavedWeek, read_week }
+import ./progress { Progress }
+import ./saved_week { is_sound, read_week, write_week }
 
 const drawer = "week"
 
@@ -14,10 +15,10 @@ table Trouble | words: Str {
 var seen = Storage.get(:local, drawer)
 
 // The week that was there when the page opened.
-pub var reopened: SavedWeek? = if @seen is some(text) { read_week(text) } else { none }
+pub var reopened: Progress? = if @seen is some(text) { read_week(text) } else { none }
 
 // The week that this tab last read or tried to save, which a claim in day.stet watches.
-pub var latest: SavedWeek? = @reopened
+pub var latest: Progress? = @reopened
 
 var trouble: Trouble? = if @seen is not none and @reopened is none { :damaged } else { none }
 
@@ -26,12 +27,12 @@ task discard_if_damaged {
   if @trouble == :damaged { discard() }
 }
 
-pub fn save(week: SavedWeek) {
+pub fn save(week: Progress) {
   // No week that was really played is refused when it's read back.
-  tested claim week.is_sound()
+  tested claim is_sound(week)
 
   @latest = week
-  @trouble = file(week.written())
+  @trouble = file(write_week(week))
 }
 
 pub fn discard() { _ = file(none) }

@@ -47,13 +47,13 @@ pub fn press(event: KeyEvent) {
 
 // Floors are buttons, so aiming only has to move the focus, and Enter does the rest.
 fn aim(floors_up: Int) {
-  floors = day.game.directory.floors()
+  floors = day.directory.floors()
   from = focused_floor() else (if floors_up > 0 { floors } else { 1 })
   Window.focus("floor-{(from - 1 + floors_up).floor_mod(floors) + 1}")
 }
 
 fn focused_floor() -> Int? {
-  for floor in 1..=day.game.directory.floors() {
+  for floor in 1..=day.directory.floors() {
     if page.exists("#floor-{floor}:focus") { return floor }
   }
 

@@ -8,7 +8,7 @@ import ./game { Game }
 import ./morning { monday_night, night_of_mail }
 import ./planning { propose_sign }
 import ./player { figures, give_up, open_saved, open_tower, send_right, send_wrong }
-import ./saved_week { monday_morning, play }
+import ./saved_week { monday_morning, play, write_week }
 import ./signs { all_signs }
 
 const longest_sign = "Yellow forms stamped Approved about umbrellas or the moon"
@@ -265,7 +265,7 @@ fn night_with_new_mail_office(days: Int) -> Text {
     if week.game.latest_callers().any(caller => {
       directory.cases(directory.floor_with_id(caller.office_id) else 0).size == 1
     }) {
-      return week.written()
+      return write_week(week)
     }
   }
 
@@ -348,7 +348,7 @@ test "in the tightest windows, a week's longest review can be read to its end" w
   for luck in 0..8 { play(edit week, :finish_day, luck) }
   for luck in 0..34 { play(edit week, :send_right, luck) }
   play(edit week, :admit, 0)
-  tab = open_saved(week.written())
+  tab = open_saved(write_week(week))
   tab.store(:local, "personnel", `{"most_directed":100,"best_week":{"directed":125,"mistakes":0}}`)
   tab.set_storage_full(true)
   tab.click("Back to work")

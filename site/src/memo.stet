@@ -8,7 +8,7 @@ import ./planning { name_of }
 pub view Memo() {
   <div class="tray" role="status">
     <filing.Notice/>
-    if day.last_mistake is some(mistake) {
+    if day.memorandum is some(mistake) {
       <NewOffice key={mistake.opened.id} mistake={mistake}/>
     } else if day.game.weekday is some(today) and today != :monday {
       <Morning today={today}/>
@@ -49,7 +49,7 @@ view Welcome() {
 
 // This shows until the day's first mistake, so the directory is still as the night left it.
 view Morning(today: Weekday) {
-  reissued = day.game.latest_callers().count(it => not day.game.directory.can_divide(it.form))
+  reissued = day.game.latest_callers().count(it => not day.directory.can_divide(it.form))
 
   <article class="memo">
     <h2>"Good morning"</h2>
@@ -71,7 +71,7 @@ view NewOffice(mistake: Mistake) {
       "So the {name_of(mistake.opened)} opens on {mistake.opened_on}, for: "
       <strong>"{mistake.opened.sign.words()}."</strong>
     </p>
-    if mistake.opened_on < day.game.directory.floors() {
+    if mistake.opened_on < day.directory.floors() {
       <p class="aside">"Everyone above moves up one."</p>
     }
     if mistake.reissued > 0 and day.game.ending != :complete {

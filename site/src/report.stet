@@ -44,8 +44,8 @@ pub view Report() {
 
 // A later office may have moved this one up, or taken the form from it, so it's found by its id.
 view Entry(caller: LateCaller) {
-  floor = day.game.directory.floor_with_id(caller.office_id) else panic("no office is ever lost")
-  office = day.game.directory.office_on(floor)
+  floor = day.directory.floor_with_id(caller.office_id) else panic("no office is ever lost")
+  office = day.directory.office_on(floor)
 
   <li>
     "I misdirected {caller.form.words()}. So the {name_of(office)} is on {floor}, for: "

@@ -1,50 +1,37 @@
-// All that's kept of a week, as one text, so that a save is never part one tab's and part
-// another's.
-import json { Json }
-import time { Milliseconds }
+// A week is saved as one text, so that a save is never part one tab's and part another's.
+import json
 import ./dice
-import ./game { Game, Mistake, callers_a_night, early_birds, lobby_capacity }
+import ./game { Game, callers_a_night, early_birds, lobby_capacity }
 import ./pace
+import ./progress { Progress }
 
-pub data SavedWeek {
-  game: Game,
-  architect: Int,
-  memorandum: Mistake?,
-  has_clock: Bool,
-  time_open: Milliseconds,
-  until_next_visitor: Milliseconds,
-  building_work_left: Milliseconds,
-}
-
-SavedWeek is Json { is_saved = true }
-
-pub fn SavedWeek.written(self) -> Text { json.encode(self) }
+pub fn write_week(week: Progress) -> Text { json.encode(week) }
 
 // Reading a Game or a Directory tests the claims on its type, and `is_sound` tests the rest.
-pub fn read_week(text: Str) -> SavedWeek? {
-  claim if result is some(week) { week.is_sound() }
+pub fn read_week(text: Str) -> Progress? {
+  claim if result is some(week) { is_sound(week) }
 
-  week = json.decode_strict<SavedWeek>(text) catch _ { return none }
-  if week.is_sound() { week } else { none }
+  week = json.decode_strict<Progress>(text) catch _ { return none }
+  if is_sound(week) { week } else { none }
 }
 
 // A reload never undoes a mistake, repeats a night, or changes a sign or a waiting form.
-pub proof fn comes_back_as_saved(week: SavedWeek) {
-  require week.is_sound()
-  claim read_week(week.written()) == week
+pub proof fn comes_back_as_saved(week: Progress) {
+  require is_sound(week)
+  claim read_week(write_week(week)) == week
 }
 
 // Whether play could have left a week like this.
-pub fn SavedWeek.is_sound(self) -> Bool {
-  @game.has_begun()
-    and @game.directory.grew_by_the_rules()
-    and has_sound_nights(@game)
-    and @has_sound_lobby()
-    and @has_sound_memorandum()
-    and 0 <= @architect < dice.sides
-    and @time_open >= 0s
-    and 0s < @until_next_visitor <= pace.longest_gap
-    and 0s <= @building_work_left <= (if @has_clock { pace.building_work } else { 0s })
+pub fn is_sound(week: Progress) -> Bool {
+  week.game.has_begun()
+    and week.game.directory.grew_by_the_rules()
+    and has_sound_nights(week.game)
+    and has_sound_lobby(week)
+    and has_sound_memorandum(week)
+    and 0 <= week.seed < dice.sides
+    and week.time_open >= 0s
+    and 0s < week.until_next_visitor <= pace.longest_gap
+    and 0s <= week.building_work_left <= (if week.has_clock { pace.building_work } else { 0s })
 }
 
 fn has_sound_nights(game: Game) -> Bool {
@@ -60,28 +47,29 @@ fn has_sound_nights(game: Game) -> Bool {
   not game.awaits_porter()
 }
 
-fn SavedWeek.has_sound_lobby(self) -> Bool {
-  today = @game.weekday else return false
-  to_go = @game.to_go() else return false
+fn has_sound_lobby(week: Progress) -> Bool {
+  today = week.game.weekday else return false
+  to_go = week.game.to_go() else return false
   directed_today = today.visitors - to_go
 
   // While no clock runs, nobody would come to a lobby that was left short.
-  is_clock_running = @has_clock and (directed_today > 0 or @memorandum is not none)
-  (is_clock_running or @game.lobby.size >= min(early_birds, to_go))
-    and 0 <= @game.streak <= directed_today
-    and @game.lobby.all(visitor => {
-      visitor.id >= today.visitors_by_morning() and 0 <= visitor.times_misdirected <= @game.mistakes
+  is_clock_running = week.has_clock and (directed_today > 0 or week.memorandum is not none)
+  (is_clock_running or week.game.lobby.size >= min(early_birds, to_go))
+    and 0 <= week.game.streak <= directed_today
+    and week.game.lobby.all(visitor => {
+      visitor.id >= today.visitors_by_morning()
+        and 0 <= visitor.times_misdirected <= week.game.mistakes
     })
 }
 
 // The memorandum is about the newest office, unless the porter built that.
-fn SavedWeek.has_sound_memorandum(self) -> Bool {
-  directory = @game.directory
-  is_porters = @game.late_callers.last()?.office_id == directory.floors() - 1
-  mistake = @memorandum else return is_porters or @game.mistakes == 0
+fn has_sound_memorandum(week: Progress) -> Bool {
+  directory = week.game.directory
+  is_porters = week.game.late_callers.last()?.office_id == directory.floors() - 1
+  mistake = week.memorandum else return is_porters or week.game.mistakes == 0
   floor = directory.floor_of(mistake.form)
   not is_porters
-    and not @game.is_night()
+    and not week.game.is_night()
     and mistake.opened.id == directory.floors() - 1
     and mistake.opened == directory.office_on(floor)
     and (mistake.belonged_on, mistake.opened_on) == (floor - 1, floor)

@@ -1,10 +1,10 @@
-pub fn monday_morning() -> SavedWeek {
+pub fn monday_morning() -> Progress {
   var game = Game()
   game.choose_week(true)
   for luck in 0..3 { game.admit(luck) }
-  SavedWeek {
+  Progress {
     game,
-    architect: 7,
+    seed: 7,
     memorandum: none,
     has_clock: true,
     time_open: 0s,
@@ -16,7 +16,7 @@ pub fn monday_morning() -> SavedWeek {
 pub type Move = admit | send_right | send_wrong | finish_day
 
 // At night, any move opens the next day.
-pub fn play(edit week: SavedWeek, move: Move, luck: Int) {
+pub fn play(edit week: Progress, move: Move, luck: Int) {
   if week.game.ending is not none { return }
   if week.game.is_night() { return week.game.open_next_day(luck) }
 
@@ -45,7 +45,7 @@ test "any week can be played, and is read back at every step" (moves: List<(Move
   for (move, luck) in moves {
     if week.game.ending is not none { break }
     play(edit week, move, luck)
-    expect read_week(week.written()) == (if week.game.has_begun() { some(week) } else { none })
+    expect read_week(write_week(week)) == (if week.game.has_begun() { some(week) } else { none })
   }
 }
 
@@ -128,12 +128,12 @@ test "a save is refused if its night wasn't worked, or nobody would come in the 
   for _ in 0..14 { play(edit week, :send_right, 0) }
   week.game.admit(0)
   _ = week.game.send(0, week.game.directory.floor_of(week.game.lobby[0].form), 0)
-  expect read_week(week.written()) is none
+  expect read_week(write_week(week)) is none
   week.game.work_night(0)
-  expect read_week(week.written()) == week
+  expect read_week(write_week(week)) == week
 
   // A day opens with its callers waiting, so a morning without them has to be written by hand.
   deserted =
-    week.written().replace(`"streak":15,"weekday":"monday"`, `"streak":0,"weekday":"tuesday"`)
-  expect json.decode_strict<SavedWeek>(deserted).game.to_go() == 20 and read_week(deserted) is none
+    write_week(week).replace(`"streak":15,"weekday":"monday"`, `"streak":0,"weekday":"tuesday"`)
+  expect json.decode_strict<Progress>(deserted).game.to_go() == 20 and read_week(deserted) is none
 }

@@ -29,7 +29,7 @@ action ask_to_start_over(asked_at: F64) {
     directed = day.game.directed.with_noun("visitor", "visitors")
     is_sure = await dialog.confirm(
       "Start over?",
-      detail: "You would lose {day.game.directory.floors()} floors and {directed} directed.",
+      detail: "You would lose {day.directory.floors()} floors and {directed} directed.",
       accept: "Demolish it",
       decline: "Keep my tower",
       is_destructive: true,

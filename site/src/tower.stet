@@ -11,7 +11,7 @@ import ./signs { Sign }
 
 pub view Tower() {
   var hides_top_sign = false
-  live floors = day.game.directory.floors()
+  live floors = day.directory.floors()
 
   <section id="tower" aria-label="Directory" on.scroll={@hides_top_sign = event.top > 50.0}>
     if @hides_top_sign { <p class="more"><span>"▲ More above"</span></p> }
@@ -22,10 +22,10 @@ pub view Tower() {
           <p>"Read down. The first sign that fits wins."</p>
         </hgroup>
         <Drawing height={roof_height}>
-          <Roof top={day.game.directory.office_on(@floors)} architect={day.architect}/>
+          <Roof top={day.directory.office_on(@floors)} architect={day.seed}/>
         </Drawing>
       </div>
-      for at, office in day.game.directory.offices.reversed() {
+      for at, office in day.directory.offices.reversed() {
         <Floor office={office} floor={@floors - at}/>
       }
     </div>
@@ -34,7 +34,7 @@ pub view Tower() {
 
 view Floor(office: Office, floor: Int) {
   var clicked_at: PageTime? = none
-  live is_by_mail = day.game.directory.cases(floor).size == 1
+  live is_by_mail = day.directory.cases(floor).size == 1
   live is_new = day.game.latest_callers().any(caller => caller.office_id == office.id)
 
   fn press(click: PointerEvent) {
@@ -55,7 +55,7 @@ view Floor(office: Office, floor: Int) {
     aria-label="Floor {floor}: {office.sign.words()}"
     aria-description={spoken_marks(@is_new, @is_by_mail)}
     class.target={carrying.target == floor}
-    class.newest={day.last_mistake?.opened.id == office.id}
+    class.newest={day.memorandum?.opened.id == office.id}
     on.click={press(event)}
     on.keydown.enter={if event.repeat { event.prevent_default() }}
   >
@@ -72,7 +72,7 @@ view Floor(office: Office, floor: Int) {
         </span>
       </span>
     </span>
-    <Drawing height={story_height}><Story office={office} architect={day.architect}/></Drawing>
+    <Drawing height={story_height}><Story office={office} architect={day.seed}/></Drawing>
     if day.last_trip is some(trip) and trip.office_id == office.id {
       <Arrival key={day.game.directed + day.game.mistakes} trip={trip}/>
     }
