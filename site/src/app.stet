@@ -2,6 +2,7 @@ import icons { Icon }
 import widgets/dialog
 import ./art/skyline { Skyline }
 import ./carrying { Carried }
+import ./clock  // Its tasks start with the page.
 import ./closing { Closing }
 import ./day
 import ./desk { Desk }
@@ -9,6 +10,7 @@ import ./dice { Dice, FairDice }
 import ./directory { Directory }
 import ./filing
 import ./game { Game, lobby_capacity }
+import ./keypad
 import ./keys
 import ./lobby { Lobby }
 import ./personnel
@@ -100,7 +102,7 @@ view Header() {
     <div class="title">
       <h1>"The Ministry of Directions"</h1>
       <div aria-live="polite">
-        if day.waiting_digit is some(digit) {
+        if keypad.waiting_digit is some(digit) {
           <p class="typed"><b>"{digit}"</b><span>"Type another digit, or press Enter"</span></p>
         }
       </div>

@@ -5,6 +5,7 @@ import ./art/people { Figure }
 import ./day
 import ./game { Visitor }
 import ./haste { time_of }
+import ./picking
 
 data Point { x: F64, y: F64 }
 data Grip { visitor_id: Int, pointer_id: Int, start: Point, now: Point, is_lifted: Bool = false }
@@ -31,7 +32,7 @@ pub fn grab(visitor_id: Int, event: PointerEvent) {
   // On a Mac a press with Ctrl opens a menu, which may swallow the button's release.
   if event.button != 0 or event.ctrl or @held is not none { return }
 
-  day.choose(visitor_id)
+  picking.pick(visitor_id)
   @grip = Grip { visitor_id, pointer_id: event.id, start: point_of(event), now: point_of(event) }
 }
 

@@ -1,28 +1,21 @@
-// The day or the week that's being played, and everything that the player can do to it.
+// The day or the week that's being played, and the only code that changes it.
 import ./dice { Dice }
 import ./filing
 import ./game { Game, Mistake, Visitor, early_birds }
 import ./haste { PageTime }
+import ./keypad
 import ./personnel { WeekScore }
+import ./picking
 import ./progress { Progress }
 import ./sounds
-import ./typing { Digit, read_digit }
 
 pub data Trip { visitor: Visitor, office_id: Int, was_right: Bool }
-
-// A digit that waits for another, and who was at the desk when it was typed.
-data HalfTyped { digit: Digit, visitor_id: Int }
-
-const tick = 100ms
 
 var progress = progress_on_loading()
 pub var last_trip: Trip? = none
 
 pub var is_paused =
   filing.reopened is some(week) and week.game.ending is none and not week.game.is_night()
-
-var chosen_id: Int? = none
-var half_typed: HalfTyped? = none
 
 // A mistake renumbers the floors, so an order hard on its heels was meant for the old directory.
 var mistake_made_at: PageTime? = none
@@ -38,17 +31,13 @@ pub live seed = @progress.seed
 pub live memorandum = @progress.memorandum
 pub live has_clock = @progress.has_clock
 
-// The visitor whose form is on the desk: the one that was picked, or else the first in line.
-pub live at_desk: Visitor? =
-  @game.lobby.first_where(visitor => visitor.id == @chosen_id) else @game.lobby.first()
-
+pub live at_desk: Visitor? = picking.visitor_at_desk(@game.lobby)
 pub live has_begun = @game.has_begun()
 pub live is_week = @game.weekday is not none
 pub live is_night = @game.is_night()
 pub live is_over = @game.ending is not none
 pub live is_building = @progress.is_building()
-live is_on_the_clock = @progress.is_on_the_clock()
-pub live waiting_digit: Digit? = @half_typed?.digit
+pub live is_on_the_clock = @progress.is_on_the_clock()
 
 // No proof follows a var, so this watches for an old game being put back, or a change that the
 // player isn't told of: the memorandum is always about the newest office, where it now stands,
@@ -57,11 +46,6 @@ tested claim match @memorandum {
   some(mistake) => mistake.opened.id == @directory.floors() - 1
     and @directory.offices.get(mistake.opened_on - 1) == mistake.opened
   none => @game.mistakes == 0 or @game.late_callers.last()?.office_id == @directory.floors() - 1
-}
-
-// A digit waits only during play, and only while the visitor that it was typed for is at the desk.
-tested claim if @half_typed is some(typed) {
-  @at_desk?.id == typed.visitor_id and not @is_paused and not @is_over
 }
 
 // From a week's first send, nothing happens in it that isn't handed over to be saved.
@@ -82,11 +66,6 @@ pub fn set_clock(is_on: Bool) { @progress.has_clock = is_on }
 
 pub fn set_week(is_on: Bool) { @progress.game.choose_week(is_on) }
 
-pub fn choose(id: Int) {
-  if id != @half_typed?.visitor_id { forget_digit() }
-  @chosen_id = id
-}
-
 pub fn send(id: Int, floor: Int, at: PageTime) {
   place = @game.place_of(id) else return
   if @is_over or @is_paused or at.is_too_soon(@mistake_made_at) { return }
@@ -95,8 +74,7 @@ pub fn send(id: Int, floor: Int, at: PageTime) {
   office_id = @directory.office_on(floor).id
   verdict = @progress.game.send(place, floor, Dice.roll())
   @last_trip = Trip { visitor, office_id, was_right: verdict is :right }
-  @chosen_id = none
-  forget_digit()
+  picking.clear_desk()
   match verdict {
     :right => commend()
     :wrong(mistake) => reprimand(mistake, at)
@@ -155,61 +133,24 @@ pub fn send_by_enter_or_space(floor: Int, at: PageTime) {
   if not at.is_too_soon(@break_ended_at) { send_from_desk(floor, at) }
 }
 
-pub fn type_digit(digit: Digit, at: PageTime) {
-  visitor = @at_desk else return
-  if @is_over or @is_paused { return }
-
-  reading = read_digit(@waiting_digit, digit, @directory.floors())
-  forget_digit()
-  match reading {
-    :waits => @half_typed = HalfTyped { digit, visitor_id: visitor.id }
-    :floor(floor) => send_from_desk(floor, at)
-    :no_such_floor => {}
-  }
-}
-
-pub fn forget_digit() { @half_typed = none }
-
-task run_clock {
-  run while @is_on_the_clock and not @is_paused and not @is_over
-
-  // Time alone never sends anyone, or takes the tower down.
-  claim never uses Game.send
-  claim never uses start_over
-
-  loop {
-    await sleep(tick)
-    pass_time(tick)
-  }
-}
-
-fn pass_time(time: Duration) {
+pub fn pass_time(time: Duration) {
   is_visitor_due = @progress.pass_time(time)
   if not is_visitor_due { return }
 
   sounds.open_door()
   @progress.admit_due_visitor(Dice.roll())
-  if @is_over { forget_digit() }
+  if @is_over { keypad.forget_digit() }
   if @is_week { record_week() }
 }
 
 pub fn pause() {
   @is_paused = not @is_over
-  forget_digit()
+  keypad.forget_digit()
 }
 
 pub fn resume(at: PageTime) {
   @is_paused = false
   @break_ended_at = at
-}
-
-task pause_on_leaving {
-  run while @is_on_the_clock
-
-  loop {
-    await Window.wait_for(["blur", "visibilitychange"])
-    pause()
-  }
 }
 
 pub fn start_over() {
@@ -220,5 +161,5 @@ pub fn start_over() {
   @progress = fresh_progress(@has_clock)
   set_week(was_week)
   @last_trip = none
-  @chosen_id = none
+  picking.clear_desk()
 }

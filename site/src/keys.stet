@@ -4,6 +4,8 @@ import page
 import widgets/shortcuts { Command }
 import ./day
 import ./haste { PageTime, time_of }
+import ./keypad
+import ./picking
 import ./typing { Digit }
 
 pub type Order = aim(floors_up: Int) | pick(places_back: Int) | tea_break
@@ -17,6 +19,11 @@ pub const commands: List<Command<Order>> = [
 ]
 
 var listener = shortcuts.Listener()
+
+// A digit waits only during play, and only while the visitor that it was typed for is at the desk.
+tested claim if keypad.half_typed is some(typed) {
+  day.at_desk?.id == typed.visitor_id and not day.is_paused and not day.is_over
+}
 
 // When nothing has the focus, Stet hands <main> a copy of a key's event, which is stamped with when
 // it was copied. The window hears both.
@@ -63,7 +70,7 @@ fn focused_floor() -> Int? {
 fn pick(places_back: Int) {
   visitor = day.at_desk else return
   place = day.game.place_of(visitor.id) else panic("whoever is at the desk is in the lobby")
-  day.choose(day.game.lobby[(place + places_back).floor_mod(day.game.lobby.size)].id)
+  picking.pick(day.game.lobby[(place + places_back).floor_mod(day.game.lobby.size)].id)
 }
 
 fn send_by_number(event: KeyEvent) {
@@ -71,17 +78,25 @@ fn send_by_number(event: KeyEvent) {
 
   match event.key {
     "Enter" => send_to_waiting_digit(event)
-    "Backspace" | "Escape" => day.forget_digit()
-    else => if digit_of(event) is some(digit) { day.type_digit(digit, time_pressed(event)) }
+    "Backspace" | "Escape" => keypad.forget_digit()
+    else => if digit_of(event) is some(digit) { type_digit(digit, time_pressed(event)) }
   }
 }
 
+fn type_digit(digit: Digit, at: PageTime) {
+  visitor = day.at_desk else return
+  if day.is_paused { return }
+
+  floor = keypad.type_digit(digit, visitor.id, day.directory.floors()) else return
+  day.send_from_desk(floor, at)
+}
+
 fn send_to_waiting_digit(enter: KeyEvent) {
-  floor = day.waiting_digit else return
+  floor = keypad.waiting_digit else return
 
   // Otherwise it would also press whatever has the focus.
   enter.prevent_default()
-  day.forget_digit()
+  keypad.forget_digit()
   day.send_by_enter_or_space(floor, time_pressed(enter))
 }
 

@@ -4,6 +4,7 @@ import ./art/people { Figure }
 import ./carrying
 import ./day
 import ./game { Visitor, lobby_capacity }
+import ./picking
 
 pub view Lobby() {
   <section
@@ -36,7 +37,7 @@ view InLine(visitor: Visitor, place: Int) {
     aria-label="Visitor {place + 1}, with {visitor.form.words()}"
     aria-pressed={day.at_desk?.id == visitor.id}
     class.lifted={carrying.lifted?.id == visitor.id}
-    on.click={if event.click_count == 0 { day.choose(visitor.id) }}
+    on.click={if event.click_count == 0 { picking.pick(visitor.id) }}
     on.pointerdown={carrying.grab(visitor_under(event)?.id else visitor.id, event)}
     on.pointermove={carrying.follow(event)}
   >
