@@ -4,7 +4,7 @@ import page
 import ./art/people { Figure }
 import ./day
 import ./game { Visitor }
-import ./haste { time_of }
+import ./haste { time_of_pointer }
 import ./picking
 
 data Point { x: F64, y: F64 }
@@ -48,7 +48,7 @@ pub fn drop(event: PointerEvent) {
   if @grip?.pointer_id != event.id { return }
 
   if @lifted is some(visitor) and floor_at(point_of(event)) is some(floor) {
-    day.send(visitor.id, floor, time_of(event.time_stamp))
+    day.send(visitor.id, floor, time_of_pointer(event))
   }
 
   put_back()

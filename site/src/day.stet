@@ -17,12 +17,6 @@ pub var last_trip: Trip? = none
 pub var is_paused =
   filing.reopened is some(week) and week.game.ending is none and not week.game.is_night()
 
-// A mistake renumbers the floors, so an order hard on its heels was meant for the old directory.
-var mistake_made_at: PageTime? = none
-
-// A break hands the focus back to a floor, where the key that ended it may land again.
-var break_ended_at: PageTime? = none
-
 // Views read `progress` through these, so that a tick of the clock redraws nothing, and the floors'
 // cases are worked out again only when the directory changes.
 pub live game = @progress.game
@@ -68,7 +62,7 @@ pub fn set_week(is_on: Bool) { @progress.game.choose_week(is_on) }
 
 pub fn send(id: Int, floor: Int, at: PageTime) {
   place = @game.place_of(id) else return
-  if @is_over or @is_paused or at.is_too_soon(@mistake_made_at) { return }
+  if @is_over or @is_paused or haste.follows_mistake(at) { return }
 
   visitor = @game.lobby[place]
   office_id = @directory.office_on(floor).id
@@ -121,7 +115,7 @@ fn commend() {
 fn reprimand(mistake: Mistake, at: PageTime) {
   sounds.groan_and_hammer()
   @progress.call_the_builders(mistake)
-  @mistake_made_at = at
+  haste.note_mistake(at)
 }
 
 pub fn send_from_desk(floor: Int, at: PageTime) {
@@ -130,7 +124,7 @@ pub fn send_from_desk(floor: Int, at: PageTime) {
 }
 
 pub fn send_by_enter_or_space(floor: Int, at: PageTime) {
-  if not at.is_too_soon(@break_ended_at) { send_from_desk(floor, at) }
+  if not haste.follows_break(at) { send_from_desk(floor, at) }
 }
 
 pub fn pass_time(time: Duration) {
@@ -150,7 +144,7 @@ pub fn pause() {
 
 pub fn resume(at: PageTime) {
   @is_paused = false
-  @break_ended_at = at
+  haste.note_end_of_break(at)
 }
 
 pub fn start_over() {

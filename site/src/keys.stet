@@ -1,9 +1,8 @@
 // Playing by the keyboard.
-import browser
 import page
 import widgets/shortcuts { Command }
 import ./day
-import ./haste { PageTime, time_of }
+import ./haste { PageTime, time_of_key }
 import ./keypad
 import ./picking
 import ./typing { Digit }
@@ -23,22 +22,6 @@ var listener = shortcuts.Listener()
 // A digit waits only during play, and only while the visitor that it was typed for is at the desk.
 tested claim if keypad.half_typed is some(typed) {
   day.at_desk?.id == typed.visitor_id and not day.is_paused and not day.is_over
-}
-
-// When nothing has the focus, Stet hands <main> a copy of a key's event, which is stamped with when
-// it was copied. The window hears both.
-var original_stamp = 0.0
-var copy_stamp: F64? = none
-
-task note_stamps {
-  window.on_keydown(key => {
-    is_copy = not key.is_trusted and key.target?.as<Element>()?.local_name == "main"
-    if is_copy { @copy_stamp = key.time_stamp } else { @original_stamp = key.time_stamp }
-  }, capture: true)
-}
-
-fn time_pressed(key: KeyEvent) -> PageTime {
-  time_of(if key.time_stamp == @copy_stamp { @original_stamp } else { key.time_stamp })
 }
 
 pub fn press(event: KeyEvent) {
@@ -79,7 +62,7 @@ fn send_by_number(event: KeyEvent) {
   match event.key {
     "Enter" => send_to_waiting_digit(event)
     "Backspace" | "Escape" => keypad.forget_digit()
-    else => if digit_of(event) is some(digit) { type_digit(digit, time_pressed(event)) }
+    else => if digit_of(event) is some(digit) { type_digit(digit, time_of_key(event)) }
   }
 }
 
@@ -97,7 +80,7 @@ fn send_to_waiting_digit(enter: KeyEvent) {
   // Otherwise it would also press whatever has the focus.
   enter.prevent_default()
   keypad.forget_digit()
-  day.send_by_enter_or_space(floor, time_pressed(enter))
+  day.send_by_enter_or_space(floor, time_of_key(enter))
 }
 
 fn digit_of(event: KeyEvent) -> Digit? {

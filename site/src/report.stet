@@ -1,16 +1,12 @@
 // The night porter's report. It lies over the empty desk and lobby, beside the new directory.
-import browser
 import ./day
 import ./filing
 import ./game { LateCaller }
-import ./haste { time_of }
+import ./haste { drying_time, time_of_pointer }
 import ./planning { name_of }
 
-// The presses that sent the day's last visitor may go on for this long.
-const drying_time = 1s
-
 pub view Report() {
-  var shown_at = time_of(window.performance.now())
+  var shown_at = haste.now()
   var looks_dry = false
 
   task let_ink_dry {
@@ -19,7 +15,7 @@ pub view Report() {
   }
 
   fn leave(click: PointerEvent) {
-    if time_of(click.time_stamp).is_too_soon(@shown_at, gap: drying_time) { return }
+    if haste.follows_report(time_of_pointer(click), @shown_at) { return }
     day.open_next_day()
   }
 

@@ -1,10 +1,9 @@
 // The pause screen, which also has the rules.
-import browser
 import widgets/dialog
 import widgets/shortcuts
 import ./day
 import ./game { lobby_capacity }
-import ./haste { time_of }
+import ./haste { PageTime, time_of_pointer }
 import ./keys
 
 // These two are functions so that the claims in app.stet can name them.
@@ -12,19 +11,10 @@ fn has_anything_to_lose() -> Bool { day.has_begun }
 
 fn demolish() { day.start_over() }
 
-// dialog.confirm doesn't say when it was answered, but the window hears the click, even a key's.
-var latest_click = 0.0
-
-task time_clicks {
-  window.on_click(click => @latest_click = click.time_stamp, capture: true)
-}
-
-action ask_to_start_over(asked_at: F64) {
+action ask_to_start_over(asked_at: PageTime) {
   skip if running
 
-  // Only in a page test does the window have another clock, and there no press is late.
-  shares_clock = asked_at == @latest_click
-
+  haste.note_question(asked_at)
   if has_anything_to_lose() {
     directed = day.game.directed.with_noun("visitor", "visitors")
     is_sure = await dialog.confirm(
@@ -38,19 +28,18 @@ action ask_to_start_over(asked_at: F64) {
   }
 
   demolish()
-  day.resume(time_of(if shares_clock { @latest_click } else { window.performance.now() }))
+  day.resume(haste.time_of_answer())
 }
 
 pub view TeaBreak() {
-  // Escape or a click outside closes the dialog. So does a phone's Back button, with no press.
-  var closed_at: F64? = none
+  live dismissal = haste.dismissal()
 
   <dialog.Dialog
     class="tea-break"
     aria-label="Tea break"
-    on.keydown={if event.key == "Escape" { @closed_at = event.time_stamp }}
-    on.pointerup={if event.target_is_self { @closed_at = event.time_stamp }}
-    on.close={day.resume(time_of(@closed_at else window.performance.now()))}
+    on.keydown={@dismissal.note_key(event)}
+    on.pointerup={@dismissal.note_release(event)}
+    on.close={day.resume(@dismissal.time())}
   >
     <h2>"Tea break"</h2>
     <ul>
@@ -71,8 +60,8 @@ pub view TeaBreak() {
     </ul>
     <KeysHelp/>
     <footer class="row">
-      <button on.click={ask_to_start_over(event.time_stamp)}>"Start over"</button>
-      <button class="primary" autofocus on.click={day.resume(time_of(event.time_stamp))}>
+      <button on.click={ask_to_start_over(time_of_pointer(event))}>"Start over"</button>
+      <button class="primary" autofocus on.click={day.resume(time_of_pointer(event))}>
         "Back to work"
       </button>
     </footer>

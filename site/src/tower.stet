@@ -5,7 +5,7 @@ import ./art/symbols { ColorSymbol, StampSymbol, SubjectSymbol }
 import ./carrying
 import ./day { Trip }
 import ./directory { Office }
-import ./haste { PageTime, time_of }
+import ./haste { PageTime, time_of_pointer }
 import ./planning
 import ./signs { Sign }
 
@@ -38,13 +38,12 @@ view Floor(office: Office, floor: Int) {
   live is_new = day.game.latest_callers().any(caller => caller.office_id == office.id)
 
   fn press(click: PointerEvent) {
-    at = time_of(click.time_stamp)
+    at = time_of_pointer(click)
 
     // Enter and Space come as clicks too, with a count of 0.
     if click.click_count == 0 { return day.send_by_enter_or_space(floor, at) }
 
-    // A double click mustn't also send the next visitor, whose form nobody has read.
-    if at.is_too_soon(@clicked_at) { return }
+    if haste.repeats_click(at, @clicked_at) { return }
     @clicked_at = at
     day.send_from_desk(floor, at)
   }
