@@ -4,7 +4,7 @@ import ./player {
   demolish_tower, direct, directed, figures, finish_day, give_up, leave_report, open_week,
   reload_and_resume, right_floor, send_right, send_wrong, work_days,
 }
-import ./saved_week { tuesday }
+import ./saves { tuesday }
 
 with test_tabs
 

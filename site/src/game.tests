@@ -62,14 +62,14 @@ test "each office gets about as many visitors, whatever its size" {
 }
 
 type Place = Size where it < lobby_capacity
-type Move = admit | send_right(Place) | send_wrong(Place)
+type Turn = admit | send_right(Place) | send_wrong(Place)
 
 // The claims say nothing of a call that panics, so this plays days of every shape.
-test "any day can be played, and its figures add up" (moves: List<(Move, Int)>) {
+test "any day can be played, and its figures add up" (turns: List<(Turn, Int)>) {
   var game = game_with(3), waiting = 3, directed = 0, mistakes = 0
-  for (move, luck) in moves {
+  for (turn, luck) in turns {
     if game.ending is not none { break }
-    match move {
+    match turn {
       :send_right(place) if waiting > 0 => {
         floor = game.directory.floor_of(game.lobby[place % waiting].form)
         expect game.send(place % waiting, floor, luck) == :right
@@ -91,7 +91,7 @@ test "any day can be played, and its figures add up" (moves: List<(Move, Int)>) 
   }
 }
 
-fn monday_morning() -> Game {
+fn game_on_monday() -> Game {
   var game = game_with(3)
   game.choose_week(true)
   game
@@ -109,7 +109,7 @@ fn Game.finish_day(edit self) -> Int {
 }
 
 test "a faultless week has five days, four nights and a weekend" {
-  var game = monday_morning(), days = List<(Int, Int)>()
+  var game = game_on_monday(), days = List<(Int, Int)>()
   loop {
     days.push((game.directory.floors(), game.finish_day()))
     game.work_night(days.size)
@@ -124,7 +124,7 @@ test "a faultless week has five days, four nights and a weekend" {
 }
 
 test "a day isn't finished while someone who was sent wrong is still waiting" {
-  var game = monday_morning()
+  var game = game_on_monday()
   for luck in 0..14 {
     game.admit(luck)
     _ = game.send(0, game.directory.floor_of(game.lobby[0].form), 0)
@@ -139,7 +139,7 @@ test "a day isn't finished while someone who was sent wrong is still waiting" {
 
 test "the porter stops at 96 floors, whichever of his callers reaches that" {
   floors = each(92, 93, 94, 95)
-  var game = monday_morning()
+  var game = game_on_monday()
   while game.directory.floors() < floors { _ = game.misdirect(0, game.mistakes) }
   _ = game.finish_day()
   game.work_night(0)
@@ -148,7 +148,7 @@ test "the porter stops at 96 floors, whichever of his callers reaches that" {
 }
 
 test "with only two forms left, three callers still come back, and a mistake builds the last office" {
-  var game = monday_morning()
+  var game = game_on_monday()
   while game.directory.floors() < 92 { _ = game.misdirect(0, game.mistakes) }
   _ = game.finish_day()
   game.work_night(0)
@@ -159,7 +159,7 @@ test "with only two forms left, three callers still come back, and a mistake bui
 }
 
 test "a late caller's office is found where it stands, even once the next has moved it" {
-  var evening = monday_morning(), moved = 0, relieved = 0
+  var evening = game_on_monday(), moved = 0, relieved = 0
   _ = evening.finish_day()
   for luck in 0..30 {
     var game = copy evening

@@ -5,10 +5,10 @@ import ./dice { Dice }
 import ./directory { Directory }
 import ./forms { all_forms }
 import ./game { Game }
-import ./morning { monday_night, night_of_mail }
 import ./planning { propose_sign }
 import ./player { figures, give_up, open_saved, open_tower, send_right, send_wrong }
-import ./saved_week { monday_morning, play, write_week }
+import ./saved_week { write_week }
+import ./saves { monday_morning, monday_night, night_of_mail, night_with_new_mail_office, play }
 import ./signs { all_signs }
 
 const longest_sign = "Yellow forms stamped Approved about umbrellas or the moon"
@@ -252,24 +252,6 @@ test "the tightest windows have room for a week's opening, and for the news of a
       and are_in_view(tab, "header, #tower, .tray, .paper, .lobby", "main")
       and not tab.overflows_horizontally(css("html, header, .tray"))
   }) == []
-}
-
-// The save of a week at the night after this many days, whose porter has just built an office with
-// one case.
-fn night_with_new_mail_office(days: Int) -> Text {
-  for luck in 0..1000 {
-    var week = monday_morning()
-    for mistake in 0..6 { play(edit week, :send_wrong, luck + mistake) }
-    for turn in 0..2 * days - 1 { play(edit week, :finish_day, luck + turn) }
-    directory = week.game.directory
-    if week.game.latest_callers().any(caller => {
-      directory.cases(directory.floor_with_id(caller.office_id) else 0).size == 1
-    }) {
-      return write_week(week)
-    }
-  }
-
-  panic("the porter never builds an office with one case")
 }
 
 test "in the tightest windows, the report can be read to its end and left, and covers no sign"

@@ -4,26 +4,9 @@ import ./player {
   demolish_tower, direct, figures, finish_day, leave_report, open_saved, open_week, parts_of,
   reload_and_resume, right_floor, seems_to_fit, send_right, send_wrong,
 }
+import ./saves { monday_night, morning_of_strangers, night_of_mail, night_of_twins, tuesday_night }
 
 with test_tabs
-
-// A faultless Monday's report, written out so that it also stands for saves from before the callers
-// came back.
-pub const monday_night = `
-  {"game":{"directory":{"offices":[
-    {"id":0,"sign":{}},
-    {"id":3,"sign":{"color":{"only":"pink"}}},
-    {"id":1,"sign":{"color":{"only":"blue"}}},
-    {"id":4,"sign":{"color":{"only":"blue"},"stamp":{"only":"urgent"}}},
-    {"id":2,"sign":{"subject":{"only":"geese"}}},
-    {"id":5,"sign":{"color":{"only":"green"},"subject":{"only":"geese"}}}]},
-  "lobby":[],"arrived":15,"directed":15,"mistakes":0,"streak":15,"weekday":"monday",
-  "late_callers":[
-    {"form":{"color":"pink","stamp":"void","subject":"hats"},"office_id":3},
-    {"form":{"color":"blue","stamp":"urgent","subject":"cheese"},"office_id":4},
-    {"form":{"color":"green","stamp":"secret","subject":"geese"},"office_id":5}]},
-  "architect":7,"has_clock":true,"time_open":0,"until_next_visitor":2000,"building_work_left":0}
-  `
 
 const pink = "a pink form stamped Void about hats"
 const blue = "a blue form stamped Urgent about cheese"
@@ -93,27 +76,7 @@ fn expect_to_belong_on(tab: BrowserTab, floors: [Int]) {
 }
 
 test "Wednesday opens with Tuesday's callers, and not Monday's" {
-  tab = open_morning_after(`
-    {"game":{"directory":{"offices":[
-      {"id":0,"sign":{}},
-      {"id":6,"sign":{"color":{"only":"yellow"}}},
-      {"id":3,"sign":{"color":{"only":"pink"}}},
-      {"id":1,"sign":{"color":{"only":"blue"}}},
-      {"id":7,"sign":{"color":{"only":"blue"},"stamp":{"only":"void"}}},
-      {"id":4,"sign":{"color":{"only":"blue"},"stamp":{"only":"urgent"}}},
-      {"id":2,"sign":{"subject":{"only":"geese"}}},
-      {"id":8,"sign":{"color":{"only":"pink"},"subject":{"only":"geese"}}},
-      {"id":5,"sign":{"color":{"only":"green"},"subject":{"only":"geese"}}}]},
-    "lobby":[],"arrived":35,"directed":35,"mistakes":0,"streak":20,"weekday":"tuesday",
-    "late_callers":[
-      {"form":{"color":"pink","stamp":"void","subject":"hats"},"office_id":3},
-      {"form":{"color":"blue","stamp":"urgent","subject":"cheese"},"office_id":4},
-      {"form":{"color":"green","stamp":"secret","subject":"geese"},"office_id":5},
-      {"form":{"color":"yellow","stamp":"approved","subject":"umbrellas"},"office_id":6},
-      {"form":{"color":"blue","stamp":"void","subject":"moon"},"office_id":7},
-      {"form":{"color":"pink","stamp":"urgent","subject":"geese"},"office_id":8}]},
-    "architect":7,"has_clock":true,"time_open":0,"until_next_visitor":2000,"building_work_left":0}
-    `)
+  tab = open_morning_after(tuesday_night)
   expect figures(tab) == "Wednesday, 25 to go, 35, 9, 3/10"
   expect line(tab) == [
     "a yellow form stamped Approved about umbrellas",
@@ -124,22 +87,6 @@ test "Wednesday opens with Tuesday's callers, and not Monday's" {
   expect figures(tab).starts_with("Wednesday, 22 to go, 38, 9,")
 }
 
-const night_of_twins = `
-  {"game":{"directory":{"offices":[
-    {"id":0,"sign":{}},
-    {"id":5,"sign":{"color":{"only":"yellow"}}},
-    {"id":1,"sign":{"color":{"only":"blue"}}},
-    {"id":3,"sign":{"color":{"only":"blue"},"stamp":{"only":"secret"}}},
-    {"id":4,"sign":{"color":{"only":"blue"},"stamp":{"only":"secret"},"subject":{"either":["hats","moon"]}}},
-    {"id":2,"sign":{"subject":{"only":"geese"}}}]},
-  "lobby":[],"arrived":15,"directed":15,"mistakes":0,"streak":15,"weekday":"monday",
-  "late_callers":[
-    {"form":{"color":"blue","stamp":"secret","subject":"hats"},"office_id":3},
-    {"form":{"color":"blue","stamp":"secret","subject":"hats"},"office_id":4},
-    {"form":{"color":"yellow","stamp":"void","subject":"ghosts"},"office_id":5}]},
-  "architect":7,"has_clock":true,"time_open":0,"until_next_visitor":2000,"building_work_left":0}
-  `
-
 const twin = "a blue form stamped Secret about hats"
 const yellow = "a yellow form stamped Void about ghosts"
 
@@ -149,9 +96,6 @@ test "two callers with the same form both come" {
   expect_to_belong_on(tab, [5, 5, 2])
   expect figures(tab).starts_with("Tuesday, 17 to go, 18, 6,")
 }
-
-// The second twin's office takes nothing but their form.
-pub const night_of_mail = night_of_twins.replace(`{"either":["hats","moon"]}`, `{"only":"hats"}`)
 
 test "callers whose form goes by mail come with another, so a mistake still builds an office" {
   tab = open_morning_after(night_of_mail)
@@ -186,18 +130,7 @@ test "a report always leads to the same morning, even with new forms and no save
 }
 
 test "a morning that was saved with three strangers comes back with them" {
-  strangers = `
-    "lobby":[
-      {"id":15,"form":{"color":"yellow","stamp":"urgent","subject":"moon"},"looks":275283505,"times_misdirected":0},
-      {"id":16,"form":{"color":"blue","stamp":"secret","subject":"hats"},"looks":231061484,"times_misdirected":0},
-      {"id":17,"form":{"color":"yellow","stamp":"void","subject":"ghosts"},"looks":889875969,"times_misdirected":0}],
-    "arrived":18
-    `
-  tab = open_saved(
-    monday_night
-      .replace(`"lobby":[],"arrived":15`, strangers)
-      .replace(`"streak":15,"weekday":"monday"`, `"streak":0,"weekday":"tuesday"`)
-  )
+  tab = open_saved(morning_of_strangers)
   tab.click("Back to work")
   expect line(tab) == ["a yellow form stamped Urgent about the moon", twin, yellow]
   expect figures(tab) == "Tuesday, 20 to go, 15, 6, 3/10" and tab.count(css(".notice")) == 0

@@ -1,43 +1,4 @@
-pub fn monday_morning() -> Progress {
-  var game = Game()
-  game.choose_week(true)
-  for luck in 0..3 { game.admit(luck) }
-  Progress {
-    game,
-    seed: 7,
-    memorandum: none,
-    has_clock: true,
-    time_open: 0s,
-    until_next_visitor: 2s,
-    building_work_left: 0s,
-  }
-}
-
-pub type Move = admit | send_right | send_wrong | finish_day
-
-// At night, any move opens the next day.
-pub fn play(edit week: Progress, move: Move, luck: Int) {
-  if week.game.ending is not none { return }
-  if week.game.is_night() { return week.game.open_next_day(luck) }
-
-  if move == :admit or week.game.lobby.is_empty() { week.game.admit(luck) }
-  floor = week.game.directory.floor_of(week.game.lobby[0].form)
-  match move {
-    :admit => {}
-    :send_right => _ = week.game.send(0, floor, luck)
-    :send_wrong => if week.game.send(0, floor + 1, luck) is :wrong(mistake) {
-      week.memorandum = mistake
-    }
-    :finish_day => while week.game.to_go() != 0 {
-      play(edit week, :send_right, luck +% week.game.directed)
-    }
-  }
-
-  if week.game.is_night() {
-    week.game.work_night(luck)
-    week.memorandum = none
-  }
-}
+import ./saves { Move, monday_morning, play, tuesday }
 
 test "any week can be played, and is read back at every step" (moves: List<(Move, Int)>) {
   set_time_limit(240s)
@@ -48,30 +9,6 @@ test "any week can be played, and is read back at every step" (moves: List<(Move
     expect read_week(write_week(week)) == (if week.game.has_begun() { some(week) } else { none })
   }
 }
-
-// A Tuesday with two visitors waiting, written out so that it also stands for older saves.
-pub const tuesday = `
-  {"game":{"directory":{"offices":[
-    {"id":0,"sign":{}},
-    {"id":3,"sign":{"color":{"only":"pink"}}},
-    {"id":6,"sign":{"color":{"only":"pink"},"stamp":{"only":"void"}}},
-    {"id":1,"sign":{"color":{"only":"blue"}}},
-    {"id":4,"sign":{"color":{"only":"blue"},"subject":{"only":"hats"}}},
-    {"id":2,"sign":{"subject":{"only":"geese"}}},
-    {"id":5,"sign":{"stamp":{"only":"secret"},"subject":{"only":"geese"}}}]},
-  "lobby":[
-    {"id":17,"form":{"color":"green","stamp":"urgent","subject":"moon"},"looks":1,"times_misdirected":0},
-    {"id":16,"form":{"color":"pink","stamp":"void","subject":"cheese"},"looks":2,"times_misdirected":1}],
-  "arrived":18,"directed":16,"mistakes":1,"streak":0,"weekday":"tuesday",
-  "late_callers":[
-    {"form":{"color":"pink","stamp":"void","subject":"ghosts"},"office_id":3},
-    {"form":{"color":"blue","stamp":"approved","subject":"hats"},"office_id":4},
-    {"form":{"color":"yellow","stamp":"secret","subject":"geese"},"office_id":5}]},
-  "architect":7,
-  "memorandum":{"form":{"color":"pink","stamp":"void","subject":"cheese"},"belonged_on":2,
-    "opened":{"id":6,"sign":{"color":{"only":"pink"},"stamp":{"only":"void"}}},"opened_on":3,"reissued":0},
-  "has_clock":true,"time_open":900,"until_next_visitor":1100,"building_work_left":6000}
-  `
 
 test "a save is refused wherever it's cut short" {
   expect read_week(tuesday) is not none
