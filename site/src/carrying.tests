@@ -1,5 +1,5 @@
 import test_tabs { BrowserTab, css, open_tab, wait }
-import ./player { parts_of, send_wrong, tallies }
+import ./player { Way, parts_of, send_by, send_wrong, tallies }
 
 with test_tabs
 
@@ -156,7 +156,8 @@ test "the last in line, dragged to the wrong floor, leaves the desk to the first
   expect tab.texts(css(".paper dd")) == ["blue", "Approved", "hats"]
 }
 
-type Way = by_mouse | by_finger | by_form | by_key_while_held
+// How someone who may not be at the desk is singled out and sent.
+type Handling = by_mouse | by_finger | by_form | by_key_while_held
 
 test "whoever is sent wrong, in whatever way, the first in line is next at the desk" {
   set_time_limit(120s)
@@ -164,7 +165,7 @@ test "whoever is sent wrong, in whatever way, the first in line is next at the d
   wait(1s)
   (visitor, wrong_floor) = each(("#visitor-0", 3), ("#visitor-1", 2), ("#visitor-2", 3))
   floor = css("#floor-{wrong_floor}")
-  match each(Way.all) {
+  match each(Handling.all) {
     :by_mouse => tab.drag(css(visitor), floor)
     :by_finger => {
       tab.finger_down(css(visitor), 40, 60)
@@ -193,8 +194,7 @@ test "a press just after a dragged mistake is dropped, and a later one counts" {
   wait(1s)
   tab.drag(css("#visitor-0"), css("#floor-1"))
   wait(100ms)
-  is_typed = each(false, true)
-  if is_typed { tab.press("3") } else { tab.click(css("#floor-3")) }
+  send_by(tab, each(Way.click, Way.digit), 3)
   expect tallies(tab) == ["0", "4", "3/10"]
 
   wait(400ms)

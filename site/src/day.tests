@@ -1,5 +1,5 @@
 import test_tabs { BrowserTab, becomes_true, css, open_tab, wait }
-import ./player { demolish_tower, right_floor, send_right, send_wrong, tallies }
+import ./player { Way, demolish_tower, right_floor, send_by, send_right, send_wrong, tallies }
 
 with test_tabs
 
@@ -103,12 +103,11 @@ test "a streak draws a crowd, and a mistake thins it out again" {
   expect not someone_arrives_within(tab, 4s)
 }
 
-type Press = digit | enter | click | double_click
-
 // Each kind of press follows each kind, after each gap.
-fn hurried_presses() -> List<(Press, Duration)> {
+fn hurried_presses() -> List<(Way, Duration)> {
+  ways = [Way.digit, Way.enter, Way.click, Way.double_click]
   [0ms, 100ms, 250ms].flat_map(gap => {
-    Press.all.flat_map(first => Press.all.flat_map(second => [(first, gap), (second, gap)]))
+    ways.flat_map(first => ways.flat_map(second => [(first, gap), (second, gap)]))
   })
 }
 
@@ -117,9 +116,9 @@ test "each right order sends exactly one visitor, however it's given and however
   tab = open_tab("/")
   tab.click("Play without the clock")
   var just_clicked = Set<Int>()
-  for earlier, (press, gap) in hurried_presses() {
+  for earlier, (way, gap) in hurried_presses() {
     floor = right_floor(tab)
-    if press is :click | :double_click {
+    if way is :click | :double_click {
       // Two quick clicks on one floor would be a double click.
       if just_clicked.has(floor) {
         wait(300ms)
@@ -129,13 +128,7 @@ test "each right order sends exactly one visitor, however it's given and however
       just_clicked.add(floor)
     }
 
-    match press {
-      :digit => tab.press("{floor}")
-      :enter => tab.press_in(css("#floor-{floor}"), "enter")
-      :click => tab.click(css("#floor-{floor}"))
-      :double_click => tab.double_click(css("#floor-{floor}"))
-    }
-
+    send_by(tab, way, floor)
     wait(gap)
     expect tallies(tab) == ["{earlier + 1}", "3", "3/10"]
   }
@@ -153,25 +146,13 @@ test "a double press that makes a mistake makes only one" {
   expect tallies(tab) == ["0", "4", "3/10"]
 }
 
-type Way = digit | enter | space | click | tap | drag
-
-fn send_by(tab: BrowserTab, way: Way, floor: Int) {
-  target = css("#floor-{floor}")
-  match way {
-    :digit => tab.press("{floor}")
-    :enter => tab.press_in(target, "enter")
-    :space => tab.press_in(target, "space")
-    :click => tab.click(target)
-    :tap => tab.tap(target)
-    :drag => tab.drag(css(".paper"), target)
-  }
-}
+const single_presses = Way.all.filter(way => way != :double_click)
 
 test "however a mistake is made, nobody is sent in any way for 0.3 seconds, and no longer" {
   set_time_limit(120s)
   tab = open_tab("/")
-  mistake = each(Way.all)
-  for hasty in Way.all {
+  mistake = each(single_presses)
+  for hasty in single_presses {
     tab.reload()
     wait(1s)
     send_by(tab, mistake, 1)

@@ -10,6 +10,9 @@ import ./player { figures, give_up, open_saved, open_tower, send_right, send_wro
 import ./saved_week { write_week }
 import ./saves { monday_morning, monday_night, night_of_mail, night_with_new_mail_office, play }
 import ./signs { all_signs }
+import ./windows {
+  all_windows, are_in_view, can_be_reached, is_inside, tight_windows, windows_of, windows_that_fail,
+}
 
 const longest_sign = "Yellow forms stamped Approved about umbrellas or the moon"
 
@@ -69,33 +72,22 @@ fn dice_for_longest_sign() -> LoadedDice {
   panic("the planners no longer write that sign")
 }
 
-fn is_inside(inner: BoundingBox, outer: BoundingBox) -> Bool {
-  outer.x <= inner.x
-    and inner.x + inner.width <= outer.x + outer.width
-    and outer.y <= inner.y
-    and inner.y + inner.height <= outer.y + outer.height
-}
+// The widths include both sides of each change of layout, the tower's own among them.
+const sign_windows = windows_of(
+  [320, 390, 559, 560, 699, 700, 1029, 1030, 1049, 1050, 1079, 1080, 1239, 1240, 1920],
+  [1080, 760, 560, 340],
+)
 
-// The widths include both sides of each change of layout.
-fn windows_where_signs_spill(tab: BrowserTab, height: Int) -> List<Int> {
-  var widths = List<Int>()
-  for width in [
-    320, 390, 559, 560, 699, 700, 1029, 1030, 1049, 1050, 1079, 1080, 1239, 1240, 1920,
-  ] {
-    tab.resize(width, height)
-    floors = tab.bounding_boxes(css(".floor"))
-    plates = tab.bounding_boxes(css(".plate"))
-    var spills = tab.overflows_horizontally(css(".plate, .lettering, .paper dl"))
-    for row, lettering in tab.bounding_boxes(css(".lettering")) {
-      if not (is_inside(lettering, plates[row]) and is_inside(lettering, floors[row])) {
-        spills = true
-      }
+fn do_signs_fit(tab: BrowserTab) -> Bool {
+  floors = tab.bounding_boxes(css(".floor"))
+  plates = tab.bounding_boxes(css(".plate"))
+  for row, lettering in tab.bounding_boxes(css(".lettering")) {
+    if not (is_inside(lettering, plates[row]) and is_inside(lettering, floors[row])) {
+      return false
     }
-
-    if spills { widths.push(width) }
   }
 
-  widths
+  not tab.overflows_horizontally(css(".plate, .lettering, .paper dl"))
 }
 
 test "the longest sign stays on its plate from the tallest row to the shortest"
@@ -110,10 +102,9 @@ test "the longest sign stays on its plate from the tallest row to the shortest"
 
   // The form on the desk is measured too, and this one has the longest words.
   expect tab.texts(css(".paper dd")) == ["yellow", "Approved", "umbrellas"]
-  expect [1080, 760, 560, 340].map(height => windows_where_signs_spill(tab, height))
-    == [[], [], [], []]
+  expect windows_that_fail(tab, sign_windows, () => do_signs_fit(tab)) == []
 
-  // The lowest of those windows did squeeze the rows to their shortest.
+  // The last and lowest of those windows did squeeze the rows to their shortest.
   expect tab.bounding_box(css("#floor-1")).height == 30.0
 }
 
@@ -132,34 +123,11 @@ test "a phone that's held sideways shows the opening directory, and then the por
   expect is_inside(tab.bounding_box(css("#portrait")), tab.bounding_box(css(".gallery")))
 }
 
-// These include both sides of each change of layout, and some sizes between them.
-const window_widths = [320, 390, 480, 559, 560, 640, 699, 700, 844, 1049, 1050, 1920]
-const window_heights = [200, 290, 340, 400, 479, 480, 559, 560, 620, 740, 1080]
-
-fn windows_that_fail(tab: BrowserTab, is_fine: fn() -> Bool) -> List<Text> {
-  var windows = List<Text>()
-  for width in window_widths {
-    for height in window_heights {
-      tab.resize(width, height)
-      if not is_fine() { windows.push("{width}x{height}") }
-    }
-  }
-
-  windows
-}
-
-// Whether each element is whole within the frame, and clear of the others.
-fn are_in_view(tab: BrowserTab, elements: Str, frame: Str) -> Bool {
-  boxes = tab.bounding_boxes(css(elements))
-  outer = tab.bounding_box(css(frame))
-  boxes.all(box => is_inside(box, outer) and boxes.count(other => other.overlaps(box)) == 1)
-}
-
 test "any window has room for the opening directory, the form and the lobby" with test_tabs {
   set_time_limit(120s)
   tab = open_tab("/")
   wait(1s)
-  expect windows_that_fail(tab, () => {
+  expect windows_that_fail(tab, all_windows, () => {
     are_in_view(tab, "hgroup, .floor", "#tower")
       and are_in_view(tab, "header, #tower, .paper, .lobby", "main")
       and not tab.overflows_horizontally(css("html, header, .paper"))
@@ -171,14 +139,18 @@ test "any window has room for the whole portrait, with the headline" with test_t
   tab = open_tab("/")
   send_right(tab)
   give_up()
-  expect windows_that_fail(tab, () => are_in_view(tab, "#portrait, .review h2", ".gallery")) == []
+  expect windows_that_fail(
+    tab,
+    all_windows,
+    () => are_in_view(tab, "#portrait, .review h2", ".gallery"),
+  ) == []
 }
 
 test "in any window, a waiting digit can be read, and covers and moves nothing" with test_tabs {
   set_time_limit(240s)
   tab = open_tower(12)
   wait(1s)
-  expect windows_that_fail(tab, () => {
+  expect windows_that_fail(tab, all_windows, () => {
     floors = tab.bounding_boxes(css(".floor"))
     tab.press("1")
     is_fine = tab.bounding_boxes(css(".floor")) == floors
@@ -198,42 +170,11 @@ test "in any window, an office with one case says once that it works by mail" wi
   }
 
   wait(3s)
-  expect windows_that_fail(tab, () => {
+  expect windows_that_fail(tab, all_windows, () => {
     plates = tab.texts(css(".plate")).map(words => words.lower_ascii())
     plates.map(words => words.split_text("by mail only").size - 1) == [1, 1, 0, 0, 0, 0]
       and not tab.overflows_horizontally(css(".plate, .lettering"))
   }) == []
-}
-
-// The smallest window of each layout, and two phones. A week's screens are slow to measure.
-const tight_windows = [
-  (320, 200), (320, 568), (439, 480), (440, 480), (560, 290), (560, 340), (640, 290), (699, 290),
-  (560, 480), (700, 340), (700, 560), (700, 620), (844, 390), (850, 340), (1050, 340), (1050, 560),
-  (1280, 800),
-]
-
-fn tight_windows_that_fail(tab: BrowserTab, is_fine: fn() -> Bool) -> List<Text> {
-  var windows = List<Text>()
-  for (width, height) in tight_windows {
-    tab.resize(width, height)
-    if not is_fine() { windows.push("{width}x{height}") }
-  }
-
-  windows
-}
-
-// Whether each of these can be scrolled wholly into its frame, as it is when it takes the focus.
-fn can_be_reached(tab: BrowserTab, targets: [Text], frame: Str) -> Bool {
-  for target in targets {
-    tab.focus(target)
-    box = tab.bounding_box(target)
-
-    // A frame scrolls by whole pixels.
-    core = BoundingBox { ..box, y: box.y + 1.0, height: box.height - 2.0 }
-    if not is_inside(core, tab.bounding_box(css(frame))) { return false }
-  }
-
-  not tab.overflows_horizontally(css("html, header, {frame}"))
 }
 
 test "the tightest windows have room for a week's opening, and for the news of a damaged save"
@@ -244,7 +185,7 @@ test "the tightest windows have room for a week's opening, and for the news of a
   tab.reload()
   tab.click("Work a week")
   wait(1s)
-  expect tight_windows_that_fail(tab, () => {
+  expect windows_that_fail(tab, tight_windows, () => {
     tab.scroll_by(css(".tray"), 0, 500)
     wait(500ms)
     are_in_view(tab, ".notice, .choices label", ".tray")
@@ -258,7 +199,7 @@ test "in the tightest windows, the report can be read to its end and left, and c
     with test_tabs {
   set_time_limit(240s)
   tab = open_saved(night_with_new_mail_office(3))
-  expect tight_windows_that_fail(tab, () => {
+  expect windows_that_fail(tab, tight_windows, () => {
     can_be_reached(tab, [css(".report h2"), "Open on Thursday"], ".report")
       and are_in_view(tab, ".report li:last-child, .report button", ".report")
       and are_in_view(tab, "header, #tower, .report", "main")
@@ -294,7 +235,7 @@ test "in the tightest windows, the morning's word about new forms can be read" w
   tab = open_saved(night_of_mail)
   tab.click("Open on Tuesday")
   wait(1s)
-  expect tight_windows_that_fail(tab, () => {
+  expect windows_that_fail(tab, tight_windows, () => {
     tab.scroll_by(css(".tray"), 0, 500)
     wait(500ms)
     tab.count(css(".memo .aside")) == 1
@@ -311,7 +252,7 @@ test "in the tightest windows, Friday's figures and marks can be read, and no si
   tab.press("1")
   wait(1s)
   expect figures(tab) == "Friday, 35 to go, 90, 21, 3/10"
-  expect tight_windows_that_fail(tab, () => {
+  expect windows_that_fail(tab, tight_windows, () => {
     marked = tab.texts(css(".plate:has(.new)"))
     plates = tab.bounding_boxes(css(".plate"))
     lettering = tab.bounding_boxes(css(".lettering"))
@@ -337,7 +278,7 @@ test "in the tightest windows, a week's longest review can be read to its end" w
   send_right(tab)
   wait(3s)
   expect tab.count(css(".best")) == 2 and tab.count(css(".notice")) == 1
-  expect tight_windows_that_fail(tab, () => {
+  expect windows_that_fail(tab, tight_windows, () => {
     can_be_reached(tab, [css(".review h2"), "Start a new week", "Save the portrait"], ".gallery")
       and not tab.overflows_horizontally(css(".review, .review button"))
   }) == []

@@ -38,6 +38,22 @@ pub fn send_wrong(tab: BrowserTab) {
   press_floor(tab, if right_floor(tab) == 1 { 2 } else { 1 })
 }
 
+pub type Way = digit | enter | space | click | double_click | tap | drag
+
+// Gives the order for the visitor at the desk. Unlike press_floor, this doesn't wait afterward.
+pub fn send_by(tab: BrowserTab, way: Way, floor: Int) {
+  target = css("#floor-{floor}")
+  match way {
+    :digit => tab.press("{floor}")
+    :enter => tab.press_in(target, "enter")
+    :space => tab.press_in(target, "space")
+    :click => tab.click(target)
+    :double_click => tab.double_click(target)
+    :tap => tab.tap(target)
+    :drag => tab.drag(css(".paper"), target)
+  }
+}
+
 // The numbers of visitors directed, of floors, and of visitors waiting.
 pub fn tallies(tab: BrowserTab) -> List<Text> { tab.texts(css(".tallies dd")) }
 

@@ -1,5 +1,5 @@
 import test_tabs { BrowserTab, css, open_tab, wait }
-import ./player { demolish_tower, open_week, tallies }
+import ./player { Way, demolish_tower, open_week, send_by, tallies }
 
 with test_tabs
 
@@ -158,13 +158,6 @@ test "a digit, a click, a tap or a drop counts as soon as a break ends" {
   set_time_limit(120s)
   tab = open_tab("/")
   take_break(tab, :enter)
-  floor = css("#floor-3")
-  match each("digit", "click", "tap", "drop") {
-    "digit" => tab.press("3")
-    "click" => tab.click(floor)
-    "tap" => tab.tap(floor)
-    else => tab.drag(css(".paper"), floor)
-  }
-
+  send_by(tab, each(Way.digit, Way.click, Way.tap, Way.drag), 3)
   expect tallies(tab)[..2] == ["2", "3"]
 }

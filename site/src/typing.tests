@@ -1,8 +1,8 @@
 import random
 import test_tabs { BrowserTab, becomes_true, css, wait }
 import ./player {
-  answering_floor, directed, open_tower, right_floor, send_right, serve_until_form_for, tallies,
-  wait_for_form,
+  Way, answering_floor, directed, open_tower, right_floor, send_by, send_right,
+  serve_until_form_for, tallies, wait_for_form,
 }
 
 with test_tabs
@@ -81,19 +81,14 @@ test "a digit outlasts a newcomer, its own key's repeats, and a press on the sam
 test "a digit isn't kept for the next visitor, when its own is sent in another way" {
   set_time_limit(120s)
   tab = open_tower(12)
-  for way in 0..3 {
-    floor = css("#floor-{right_floor(tab)}")
+  for earlier, way in [Way.click, Way.space, Way.drag] {
+    floor = right_floor(tab)
     expect tab.count(css(".visitor")) > 0
     tab.press("1")
-    match way {
-      0 => tab.click(floor)
-      1 => tab.press_in(floor, "space")
-      else => tab.drag(css(".paper"), floor)
-    }
-
+    send_by(tab, way, floor)
     wait_for_form(tab)
     tab.press("0")
-    expect tallies(tab)[..2] == ["{way + 1}", "12"]
+    expect tallies(tab)[..2] == ["{earlier + 1}", "12"]
   }
 }
 
