@@ -66,12 +66,6 @@ test "someone who was picked and sent wrong leaves the desk to the first in line
   expect tab.texts(css(".paper dd")) == ["blue", "Approved", "hats"]
 }
 
-test "a double click sends only one visitor" {
-  tab = open_tab("/")
-  tab.double_click("Floor 2: Blue forms")
-  expect tallies(tab) == ["1", "3", "2/10"]
-}
-
 test "a tower of nine floors fits a phone, and so does its portrait" {
   set_time_limit(120s)
   tab = open_tab("/")

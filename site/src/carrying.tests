@@ -1,5 +1,5 @@
 import test_tabs { BrowserTab, css, open_tab, wait }
-import ./player { Way, parts_of, send_by, send_wrong, tallies }
+import ./player { parts_of, send_wrong, tallies }
 
 with test_tabs
 
@@ -187,19 +187,6 @@ test "whoever is sent wrong, in whatever way, the first in line is next at the d
   expect tallies(tab) == ["0", "4", "3/10"]
   expect tab.name_of(css(visitor)).starts_with("Visitor 3,")
   expect tab.name_of(css(".visitor[aria-pressed='true']")).starts_with("Visitor 1,")
-}
-
-test "a press just after a dragged mistake is dropped, and a later one counts" {
-  tab = open_tab("/")
-  wait(1s)
-  tab.drag(css("#visitor-0"), css("#floor-1"))
-  wait(100ms)
-  send_by(tab, each(Way.click, Way.digit), 3)
-  expect tallies(tab) == ["0", "4", "3/10"]
-
-  wait(400ms)
-  tab.press("4")
-  expect tallies(tab) == ["1", "4", "2/10"]
 }
 
 test "a press with Ctrl held picks up nobody, though the same drag without it does" {

@@ -1,5 +1,5 @@
 import test_tabs { BrowserTab, becomes_true, css, open_tab, wait }
-import ./player { Way, demolish_tower, right_floor, send_by, send_right, send_wrong, tallies }
+import ./player { demolish_tower, send_right, send_wrong, tallies }
 
 with test_tabs
 
@@ -101,69 +101,4 @@ test "a streak draws a crowd, and a mistake thins it out again" {
   send_wrong(tab)
   expect someone_arrives_within(tab, 10s)
   expect not someone_arrives_within(tab, 4s)
-}
-
-// Each kind of press follows each kind, after each gap.
-fn hurried_presses() -> List<(Way, Duration)> {
-  ways = [Way.digit, Way.enter, Way.click, Way.double_click]
-  [0ms, 100ms, 250ms].flat_map(gap => {
-    ways.flat_map(first => ways.flat_map(second => [(first, gap), (second, gap)]))
-  })
-}
-
-test "each right order sends exactly one visitor, however it's given and however soon" {
-  set_time_limit(120s)
-  tab = open_tab("/")
-  tab.click("Play without the clock")
-  var just_clicked = Set<Int>()
-  for earlier, (way, gap) in hurried_presses() {
-    floor = right_floor(tab)
-    if way is :click | :double_click {
-      // Two quick clicks on one floor would be a double click.
-      if just_clicked.has(floor) {
-        wait(300ms)
-        just_clicked = Set()
-      }
-
-      just_clicked.add(floor)
-    }
-
-    send_by(tab, way, floor)
-    wait(gap)
-    expect tallies(tab) == ["{earlier + 1}", "3", "3/10"]
-  }
-}
-
-test "a double press that makes a mistake makes only one" {
-  tab = open_tab("/")
-  is_typed = each(false, true)
-  if is_typed {
-    for key in ["1", "2"] { tab.press(key) }
-  } else {
-    tab.double_click(css("#floor-1"))
-  }
-
-  expect tallies(tab) == ["0", "4", "3/10"]
-}
-
-const single_presses = Way.all.filter(way => way != :double_click)
-
-test "however a mistake is made, nobody is sent in any way for 0.3 seconds, and no longer" {
-  set_time_limit(120s)
-  tab = open_tab("/")
-  mistake = each(single_presses)
-  for hasty in single_presses {
-    tab.reload()
-    wait(1s)
-    send_by(tab, mistake, 1)
-    for (gap, floor) in [(0ms, 2), (280ms, 4)] {
-      wait(gap)
-      send_by(tab, hasty, floor)
-      expect [Text(hasty.name)] + tallies(tab) == [hasty.name, "0", "4", "3/10"]
-    }
-
-    wait(30ms)
-    tab.press("4")
-    expect tallies(tab) == ["1", "4", "2/10"]
-  }
 }

@@ -156,3 +156,10 @@ pub fn open_before_last_visitor() -> BrowserTab {
   wait_for_form(tab)
   tab
 }
+
+pub fn press_keys(tab: BrowserTab, keys: Str) {
+  for key in keys.words() { tab.press(key) }
+}
+
+// Everyone who is sent is either directed, or gets a floor built.
+pub fn times_sent(tab: BrowserTab) -> Int { directed(tab) + tab.count(css(".floor")) - 3 }

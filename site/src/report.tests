@@ -6,30 +6,6 @@ import ./player {
 
 with test_tabs
 
-test "the report outlasts the presses that ended the day, and then stays until it's left" {
-  set_time_limit(120s)
-  tab = open_before_last_visitor()
-  tab.double_click(css("#floor-{right_floor(tab)}"))
-  tab.press("enter")
-  expect tab.count(css(".report li")) == 3
-  wait(900ms)
-  tab.click("Open on Tuesday")
-  tab.press_in("Open on Tuesday", "enter")
-  wait(1s)
-
-  before = tab.screen()
-  tab.press("2")
-  tab.click(css("#floor-1"))
-  tab.hide()
-  wait(1m)
-  tab.show()
-  expect tab.screen() == before and figures(tab) == "Monday, 0 to go, 15, 6, 0/10"
-
-  tab.double_click("Open on Tuesday")
-  wait(1m)
-  expect figures(tab) == "Tuesday, 20 to go, 15, 6, 3/10"
-}
-
 test "an Enter that's held from the last send doesn't leave the report" {
   set_time_limit(120s)
   tab = open_before_last_visitor()

@@ -1,5 +1,5 @@
 import test_tabs { BrowserTab, css, open_tab, wait }
-import ./player { Way, demolish_tower, open_week, send_by, tallies }
+import ./player { demolish_tower, open_week, tallies }
 
 with test_tabs
 
@@ -92,72 +92,4 @@ test "a double click on Start over only asks, and even a slow one would miss Dem
     expect tallies(tab) == ["1", "4", "2/10"]
     tab.press("escape")
   }
-}
-
-test "a second Enter or space bar on Back to work sends nobody, but a later one or a digit does" {
-  set_time_limit(120s)
-  (first, gap, second, expected) = each(
-    ("enter", 150ms, "enter", "1 3"),
-    ("space", 150ms, "space", "1 3"),
-    ("enter", 400ms, "enter", "1 4"),
-    ("enter", 150ms, "3", "2 3"),
-  )
-  tab = open_tab("/")
-  tab.click(css("#floor-2"))
-  tab.press("p")
-  tab.press(first)
-  wait(gap)
-  tab.press(second)
-  expect tallies(tab)[..2].join(" ") == expected and not tab.is_visible("Back to work")
-}
-
-type Exit = enter | space | click | escape | outside | demolish_by_key | demolish_by_click | unbegun
-
-// Ends a tea break, and leaves the focus on a floor.
-fn take_break(tab: BrowserTab, exit: Exit) {
-  if exit == :unbegun { tab.focus(css("#floor-1")) } else { tab.click(css("#floor-2")) }
-  tab.press("p")
-  wait(1s)
-  if exit is :demolish_by_key | :demolish_by_click | :unbegun {
-    tab.press_in("Start over", "enter")
-  }
-
-  match exit {
-    :enter | :space | :escape => tab.press(exit.name)
-    :click => tab.click("Back to work")
-    :outside => {
-      tab.point_at(css(".tea-break"), -20, -20)
-      tab.pointer_down()
-      tab.pointer_up()
-    }
-    :demolish_by_key => tab.press_in("Demolish it", "enter")
-    :demolish_by_click => tab.click("Demolish it")
-    :unbegun => {}
-  }
-
-  expect tab.count(css("dialog")) == 0 and tab.count(css(".floor:focus")) == 1
-}
-
-test "however a break ends, Enter and the space bar send nobody for 0.3 seconds, and no longer" {
-  set_time_limit(240s)
-  tab = open_tab("/")
-  take_break(tab, each(Exit.all))
-  before = tallies(tab)[..2]
-  for gap in [0ms, 280ms] {
-    wait(gap)
-    for key in ["enter", "space"] { tab.press(key) }
-    expect tallies(tab)[..2] == before
-  }
-
-  wait(30ms)
-  tab.press(each("enter", "space"))
-  expect tallies(tab)[..2] != before
-}
-
-test "a digit, a click, a tap or a drop counts as soon as a break ends" {
-  set_time_limit(120s)
-  tab = open_tab("/")
-  take_break(tab, :enter)
-  send_by(tab, each(Way.digit, Way.click, Way.tap, Way.drag), 3)
-  expect tallies(tab)[..2] == ["2", "3"]
 }

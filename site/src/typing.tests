@@ -1,18 +1,54 @@
+// Typed floors, from the key to the floor that answers. Those typed in haste are in haste.tests.
 import random
-import test_tabs { BrowserTab, becomes_true, css, wait }
+import test_tabs { BrowserTab, becomes_true, css, open_tab, wait }
 import ./player {
-  Way, answering_floor, directed, open_tower, right_floor, send_by, send_right,
-  serve_until_form_for, tallies, wait_for_form,
+  Way, answering_floor, directed, open_tower, press_keys, right_floor, send_by, send_right,
+  serve_until_form_for, tallies, times_sent, wait_for_form,
 }
 
 with test_tabs
 
-fn press_keys(tab: BrowserTab, keys: Str) {
-  for key in keys.words() { tab.press(key) }
+test "a digit sends the visitor to that floor, if there is one" {
+  tab = open_tab("/")
+  for key in ["0", "4", "ctrl+1"] { tab.press(key) }
+  expect tallies(tab) == ["0", "3", "3/10"]
+  tab.press("2")
+  expect tallies(tab) == ["1", "3", "2/10"]
 }
 
-// Everyone who is sent is either directed, or gets a floor built.
-fn times_sent(tab: BrowserTab) -> Int { directed(tab) + tab.count(css(".floor")) - 3 }
+test "typing 1 and then 0 sends the visitor to floor 10" {
+  set_time_limit(120s)
+  tab = open_tower(12)
+  serve_until_form_for(tab, 10)
+  before = directed(tab)
+  tab.press("1")
+  expect tallies(tab)[..2] == ["{before}", "12"]
+  expect tab.texts(css(".typed > *")) == ["1", "Type another digit, or press Enter"]
+
+  wait(2s)
+  tab.press("0")
+  expect tallies(tab)[..2] == ["{before + 1}", "12"]
+  expect tab.texts(css("#floor-10 .answer")) == ["Received"] and tab.count(css(".typed")) == 0
+}
+
+// Every order here is a mistake, so the tower has each height in turn.
+test "a typed floor is the one that answers, however tall the tower is" {
+  set_time_limit(240s)
+  tab = open_tab("/")
+  for floors in 3..96 {
+    // The top floor, and those on both sides of the last digit that needs an Enter.
+    wanted = [floors, max(floors / 10, 1), floors / 10 + 1][floors % 3]
+    belongs_on = right_floor(tab)
+    floor = if wanted == belongs_on { wanted % floors + 1 } else { wanted }
+    for digit in "{floor}".chars { tab.press("{digit}") }
+    if floor * 10 <= floors { tab.press("enter") }
+
+    answers_from = if floor > belongs_on { floor + 1 } else { floor }
+    expect answering_floor(tab) == answers_from
+    expect tallies(tab)[..2] == ["0", "{floors + 1}"]
+    wait(400ms)
+  }
+}
 
 test "Enter sends the visitor to the waiting digit's floor, and doesn't press what has the focus" {
   set_time_limit(120s)
@@ -101,36 +137,6 @@ test "no digit waits at an empty desk" {
   wait_for_form(tab)
   tab.press("0")
   expect tallies(tab)[..2] == ["3", "12"]
-}
-
-test "after a mistake, a number is timed by the key that would send it, and dropped whole" {
-  set_time_limit(120s)
-  tab = open_tower(12)
-  (last_key, floor) = each(("0", 10), ("enter", 1))
-  tab.press(if right_floor(tab) == 2 { "3" } else { "2" })
-  wait(100ms)
-  press_keys(tab, "1 {last_key}")
-  wait(300ms)
-  tab.press("0")
-  expect times_sent(tab) == 10
-
-  tab.press(if right_floor(tab) == 2 { "3" } else { "2" })
-  wait(100ms)
-  belongs_on = right_floor(tab)
-  tab.press("1")
-  wait(300ms)
-  tab.press(last_key)
-  expect times_sent(tab) == 12
-  expect answering_floor(tab) == (if floor > belongs_on { floor + 1 } else { floor })
-}
-
-test "just after a tea break, Enter forgets a waiting digit, and a second digit sends" {
-  set_time_limit(120s)
-  tab = open_tower(12)
-  press_keys(tab, "p escape 1 enter")
-  expect times_sent(tab) == 9 and tab.count(css(".typed")) == 0
-  press_keys(tab, "1 0")
-  expect times_sent(tab) == 10
 }
 
 test "a digit waits while the clock runs on, until the day ends" {
