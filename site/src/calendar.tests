@@ -1,8 +1,7 @@
 // The days of a week, as they're played on the page.
 import test_tabs { css, open_tab, wait }
 import ./player {
-  demolish_tower, direct, figures, open_before_last_visitor, open_week, send_right, send_wrong,
-  work_days,
+  direct, figures, open_before_last_visitor, open_week, send_right, send_wrong, work_days,
 }
 
 with test_tabs
@@ -67,23 +66,4 @@ test "a day's memorandum and building work don't outlast the night, but the numb
   expect tab.texts(css(".memo h2")) == ["Good morning"] and tab.texts(css(".door")) == ["Max. 10"]
   send_wrong(tab)
   expect tab.texts(css(".memo h2")) == ["Memorandum No. 2"]
-}
-
-test "Start over asks on a morning when nobody has yet been sent" {
-  set_time_limit(120s)
-  tab = open_week()
-  work_days(tab, 1)
-  before = tab.screen()
-  tab.click("Tea break")
-  tab.click("Start over")
-  expect tab.texts(css("dialog.confirm p")) == ["You would lose 6 floors and 15 visitors directed."]
-  wait(1s)
-  tab.click("Keep my tower")
-  wait(1s)
-  tab.click("Back to work")
-  expect tab.screen() == before
-
-  tab.click("Tea break")
-  demolish_tower(tab, hesitation: 1s)
-  expect figures(tab) == "Monday, 15 to go, 0, 3, 3/10" and tab.is_enabled("Work a week")
 }

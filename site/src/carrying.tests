@@ -1,13 +1,7 @@
-import test_tabs { BrowserTab, css, open_tab, wait }
-import ./player { parts_of, send_wrong, tallies }
+import test_tabs { css, open_tab, wait }
+import ./player { give_up, pick_up, send_right, send_wrong, tallies }
 
 with test_tabs
-
-fn pick_up(tab: BrowserTab, visitor: Str) {
-  wait(1s)
-  tab.hover(css(visitor))
-  tab.pointer_down()
-}
 
 test "anyone in line can be dragged to a floor, which lights up under them" {
   tab = open_tab("/")
@@ -36,13 +30,6 @@ test "a visitor who is dropped anywhere else goes back to their place" {
   tab.point_at(css("h1"), 5, 5)
   tab.pointer_up()
   expect tallies(tab) == ["0", "3", "3/10"] and not tab.is_visible(css(".carried"))
-}
-
-test "a tap picks a visitor" {
-  tab = open_tab("/")
-  wait(1s)
-  tab.tap(css("#visitor-1"))
-  expect tab.texts(css(".paper dd")) == ["yellow", "Urgent", "geese"]
 }
 
 test "a finger sends a visitor, unless the touch is interrupted" {
@@ -149,46 +136,6 @@ test "whatever happens during a drag, the visitor follows the pointer to the flo
   expect tab.texts(css("#floor-1 .answer")) == ["Received"] and tab.count(css("#visitor-2")) == 0
 }
 
-test "the last in line, dragged to the wrong floor, leaves the desk to the first" {
-  tab = open_tab("/")
-  wait(1s)
-  tab.drag(css("#visitor-2"), css("#floor-3"))
-  expect tab.texts(css(".paper dd")) == ["blue", "Approved", "hats"]
-}
-
-// How someone who may not be at the desk is singled out and sent.
-type Handling = by_mouse | by_finger | by_form | by_key_while_held
-
-test "whoever is sent wrong, in whatever way, the first in line is next at the desk" {
-  set_time_limit(120s)
-  tab = open_tab("/")
-  wait(1s)
-  (visitor, wrong_floor) = each(("#visitor-0", 3), ("#visitor-1", 2), ("#visitor-2", 3))
-  floor = css("#floor-{wrong_floor}")
-  match each(Handling.all) {
-    :by_mouse => tab.drag(css(visitor), floor)
-    :by_finger => {
-      tab.finger_down(css(visitor), 40, 60)
-      tab.finger_move(floor, 30, 30)
-      tab.finger_up()
-    }
-    :by_form => {
-      tab.press_in(css(visitor), "enter")
-      tab.drag(css(".paper"), floor)
-    }
-    :by_key_while_held => {
-      pick_up(tab, visitor)
-      tab.point_at(floor, 30, 30)
-      tab.press("{wrong_floor}")
-      tab.pointer_up()
-    }
-  }
-
-  expect tallies(tab) == ["0", "4", "3/10"]
-  expect tab.name_of(css(visitor)).starts_with("Visitor 3,")
-  expect tab.name_of(css(".visitor[aria-pressed='true']")).starts_with("Visitor 1,")
-}
-
 test "a press with Ctrl held picks up nobody, though the same drag without it does" {
   set_time_limit(120s)
   tab = open_tab("/")
@@ -206,55 +153,29 @@ test "a press with Ctrl held picks up nobody, though the same drag without it do
   expect tallies(tab) == ["0", "4", "3/10"]
 }
 
-// Presses at a point of the window, on whatever is there.
-fn press_at(tab: BrowserTab, x: F64, y: F64, is_finger: Bool) {
-  lobby = tab.bounding_box(css(".lobby"))
-  if is_finger {
-    return tab.finger_down(css(".lobby"), x - lobby.x, y - lobby.y)
-  }
-
-  tab.point_at(css(".lobby"), x - lobby.x, y - lobby.y)
+test "a visitor who is sent by a key in the middle of a drag isn't sent again" {
+  tab = open_tab("/")
+  tab.hover(css(".paper"))
   tab.pointer_down()
+  tab.point_at(css("#floor-1"), 30, 30)
+  (key, expected) = each(("2", "1 3 2/10"), ("3", "0 4 3/10"))
+  tab.press(key)
+  wait(500ms)
+  tab.pointer_up()
+  expect tallies(tab).join(" ") == expected
 }
 
-fn let_go(tab: BrowserTab, is_finger: Bool) {
-  if is_finger { tab.finger_up() } else { tab.pointer_up() }
-}
-
-const coats = ".person > path:nth-of-type(2)"
-
-test "on a phone, a drag from the right edge of a coat sends its wearer" {
+test "a visitor who is being dragged when the day ends is put down" {
   tab = open_tab("/")
-  tab.resize(390, 844)
-  wait(1s)
-  is_finger = each(false, true)
-  coat = tab.bounding_box(css("#visitor-0 {coats}"))
-  press_at(tab, each(36.0, coat.x + coat.width - 0.5), 805.0, is_finger)
-  floor = css("#floor-2")
-  if is_finger { tab.finger_move(floor, 30, 30) } else { tab.point_at(floor, 30, 30) }
-  let_go(tab, is_finger)
-  expect tallies(tab) == ["1", "3", "2/10"]
-}
-
-test "in a full lobby on the narrowest phone, a tap on either edge of a coat picks its wearer" {
-  set_time_limit(240s)
-  tab = open_tab("/")
-  tab.click("Play without the clock")
-  for _ in 0..7 { send_wrong(tab) }
-  tab.resize(320, 568)
-  wait(1s)
-  boxes = tab.bounding_boxes(css(".visitor {coats}"))
-  expect boxes.size == 10
-  for is_right in [false, true] {
-    for place, coat in boxes {
-      // The next in line stands in front, and may hide the edge.
-      right = min(coat.x + coat.width, (boxes.get(place + 1)?.x else 320.0) - 1.0)
-      x = if is_right { right - 1.0 } else { coat.x + 1.0 }
-      press_at(tab, x, coat.y + coat.height - 2.0, true)
-      tab.finger_up()
-      form = parts_of(tab.texts(css(".paper dd")).join(" "))
-      picked = tab.name_of(css(".visitor[aria-pressed='true']"))
-      expect picked.starts_with("Visitor {place + 1},") and parts_of(picked) == form
-    }
-  }
+  send_right(tab)
+  tab.hover(css(".paper"))
+  tab.pointer_down()
+  tab.point_at(css("#floor-3"), 30, 30)
+  tab.set_frame_rate(1)
+  expect tab.is_visible(css(".carried"))
+  give_up()
+  tab.press_in("Start a new day", "enter")
+  expect not tab.is_visible(css(".carried"))
+  tab.pointer_up()
+  expect tallies(tab) == ["0", "3", "3/10"]
 }

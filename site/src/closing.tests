@@ -65,21 +65,6 @@ test "the portrait can be saved as a picture" {
   expect file.body.contains("4 floors · 2 visitors directed")
 }
 
-test "a visitor who is being dragged when the day ends is put down" {
-  tab = open_tab("/")
-  send_right(tab)
-  tab.hover(css(".paper"))
-  tab.pointer_down()
-  tab.point_at(css("#floor-3"), 30, 30)
-  tab.set_frame_rate(1)
-  expect tab.is_visible(css(".carried"))
-  give_up()
-  tab.press_in("Start a new day", "enter")
-  expect not tab.is_visible(css(".carried"))
-  tab.pointer_up()
-  expect tallies(tab) == ["0", "3", "3/10"]
-}
-
 // The captions of the floors that the portrait marks as the porter's.
 fn porters_captions(tab: BrowserTab) -> List<Text> { tab.texts(css("g:has(> .porters) .caption")) }
 

@@ -163,3 +163,10 @@ pub fn press_keys(tab: BrowserTab, keys: Str) {
 
 // Everyone who is sent is either directed, or gets a floor built.
 pub fn times_sent(tab: BrowserTab) -> Int { directed(tab) + tab.count(css(".floor")) - 3 }
+
+// Presses on a visitor or their form, once everyone has walked in, and doesn't let go.
+pub fn pick_up(tab: BrowserTab, visitor: Str) {
+  wait(1s)
+  tab.hover(css(visitor))
+  tab.pointer_down()
+}

@@ -1,5 +1,5 @@
 import test_tabs { BrowserTab, css, open_tab, wait }
-import ./player { demolish_tower, open_week, tallies }
+import ./player { demolish_tower, figures, open_week, tallies, work_days }
 
 with test_tabs
 
@@ -12,6 +12,15 @@ fn open_begun_day() -> BrowserTab {
 }
 
 fn question(tab: BrowserTab) -> List<Text> { tab.texts(css("dialog.confirm p")) }
+
+test "P takes a break, during which nobody can be sent" {
+  tab = open_tab("/")
+  tab.press("p")
+  tab.press("2")
+  expect tab.is_visible("Back to work")
+  tab.press("escape")
+  expect tallies(tab) == ["0", "3", "3/10"] and not tab.is_visible("Back to work")
+}
 
 test "the break's last rule says how a day ends, or how a week does" {
   is_week = each(false, true)
@@ -65,6 +74,25 @@ test "one visitor, sent right or wrong, is enough to be asked about, even withou
   tab.press("p")
   tab.click("Start over")
   expect question(tab) == ["You would lose {lost} directed."]
+}
+
+test "Start over asks on a morning when nobody has yet been sent" {
+  set_time_limit(120s)
+  tab = open_week()
+  work_days(tab, 1)
+  before = tab.screen()
+  tab.click("Tea break")
+  tab.click("Start over")
+  expect tab.texts(css("dialog.confirm p")) == ["You would lose 6 floors and 15 visitors directed."]
+  wait(1s)
+  tab.click("Keep my tower")
+  wait(1s)
+  tab.click("Back to work")
+  expect tab.screen() == before
+
+  tab.click("Tea break")
+  demolish_tower(tab, hesitation: 1s)
+  expect figures(tab) == "Monday, 15 to go, 0, 3, 3/10" and tab.is_enabled("Work a week")
 }
 
 test "Enter on Start over never demolishes, whether it's held or pressed again and again" {
