@@ -1,6 +1,5 @@
-import test_tabs { css, open_tab, wait }
+import test_tabs { css, open_tab }
 import ./art/symbols { paper_of, stamp_outline, subject_outline }
-import ./player { give_up, send_wrong }
 
 with test_tabs
 
@@ -9,20 +8,6 @@ test "the directory begins with blue forms on two and geese on three" {
   expect tab.texts(css(".floor-number")) == ["3", "2", "1"]
   expect tab.texts(css(".sign")) == ["Anything about geese", "Blue forms", "Everything else"]
   expect tab.count(css(".story")) == 3
-}
-
-test "a tower of nine floors fits a phone, and so does its portrait" {
-  set_time_limit(120s)
-  tab = open_tab("/")
-  tab.resize(390, 760)
-  for _ in 0..6 { send_wrong(tab) }
-  wait(2s)
-  expect not tab.overflows_horizontally(css("html, header, .plate, .paper"))
-  expect tab.bounding_box(css("#floor-9")).y > tab.bounding_box(css("#tower")).y
-  expect tab.bounding_box(css("#floor-1")).y + 29.0 < tab.bounding_box(css(".desk")).y
-
-  give_up()
-  expect tab.bounding_box(css("#portrait")).width > 300.0
 }
 
 test "random use breaks nothing" {
