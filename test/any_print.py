@@ -9,15 +9,16 @@ WINDOWS = {
     12: [(320, 200), (560, 200), (700, 560), (1050, 560)],
     16: [(320, 200), (440, 480), (560, 200), (700, 200), (700, 560), (700, 620), (700, 740), (1050, 560)],
     20: [(320, 568), (400, 200), (700, 200), (875, 620), (875, 660)],
-    24: [(320, 200), (390, 844), (480, 200), (660, 200), (720, 600), (840, 200), (844, 390), (1050, 200),
-         (1050, 680), (1050, 760), (1050, 930), (1280, 800), (1575, 680), (1575, 760), (1920, 1080)],
+    24: [(320, 200), (320, 568), (390, 844), (480, 200), (660, 200), (720, 600), (720, 800), (840, 200), (844, 390),
+         (1050, 200), (1050, 680), (1050, 760), (1050, 930), (1280, 800), (1575, 680), (1575, 760), (1920, 1080)],
 }
 faults = []
 
 
-def measure(screen):
+def measure(screen, has_longest_remark=True):
     # The longest remark leaves the least room for the memorandum.
-    tab.ask("document.querySelectorAll('.remark').forEach(it => it.firstChild.data = '“They sent me back down. There were builders.”')")
+    if has_longest_remark:
+        tab.ask("document.querySelectorAll('.remark').forEach(it => it.firstChild.data = '“They sent me back down. There were builders.”')")
     for font, windows in WINDOWS.items():
         for width, height in windows:
             faults.extend(f"{screen}, {fault}" for fault in faults_with(tab, font, width, height))
@@ -29,9 +30,19 @@ def print_sizes(font, width, height):
 
 
 with open_browser() as tab:
+    # A faultless start, as most players see it.
+    tab.open()
+    measure("a day's opening", has_longest_remark=False)
+    tab.choose_week_without_clock()
+    tab.send_right()
+    hand_in_longest_form(tab)
+    measure("the longest form", has_longest_remark=False)
+    work_day(tab, 14)
+    measure("a morning", has_longest_remark=False)
+
     tab.open("damaged")
     tab.choose_week_without_clock()
-    measure("the opening")
+    measure("a week's opening")
     for window in [(390, 844), (720, 800), (1280, 720), (1280, 800), (1920, 1080)]:
         if not all(usual < large for usual, large in zip(print_sizes(16, *window), print_sizes(24, *window))):
             faults.append(f"print doesn't grow at {window}")

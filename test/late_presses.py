@@ -2,11 +2,16 @@
 """Each rule about quick presses goes by when they were made, and not by when the page gets them."""
 import time
 from support.browser import open_browser, report
-from support.presses import click, middle, press_key, send_by, sleep_until, tallies
+from support.presses import click, middle, press_key, send_by, sleep_until, tallies, tap
 
 WAYS = ["digit", "enter", "space", "click", "tap", "drop"]
 DEMOLISH = "dialog.confirm .danger"
 faults = []
+
+
+def expect_tallies(case, expected):
+    if (found := tallies(tab)) != expected:
+        faults.append(f"{case}: {found}, not {expected}")
 
 
 def try_both_sides(rule, first, second, if_too_soon, if_in_time, prepare=lambda: None):
@@ -19,8 +24,7 @@ def try_both_sides(rule, first, second, if_too_soon, if_in_time, prepare=lambda:
         first(start)
         time.sleep(0.4 if gap < 0.3 else 0)
         second(start + gap)
-        if tallies(tab) != expected:
-            faults.append(f"{rule}, {gap} s apart: {tallies(tab)}, not {expected}")
+        expect_tallies(f"{rule}, {gap} s apart", expected)
 
 
 with open_browser() as tab:
@@ -70,5 +74,22 @@ with open_browser() as tab:
         press_key(tab, "enter", at)
         if tab.ask("document.querySelector('.report') != null") != is_night:
             faults.append(f"Enter on the report after {at - night:.1f} s")
+
+    # A phone is slowest with a tall tower, where a double tap on a wrong floor is still one mistake.
+    tab.resize(390, 844)
+    tab.open()
+    tab.choose_week_without_clock()
+    tab.send_right(13)
+    tab.send_wrong(27)
+    expect_tallies("building 30 floors", [13, 30])
+
+    wrong_floor, first = middle(tab, f"#floor-{tab.wrong_floor()}"), time.time()
+    tap(tab, wrong_floor, first)
+    sleep_until(first + 1.2)
+    tap(tab, wrong_floor, first + 0.2)
+    expect_tallies("a late double tap among 30 floors", [13, 31])
+
+    send_by(tab, "tap", tab.right_floor(), first + 1)
+    expect_tallies("the tap after it", [14, 31])
 
 report(faults)
