@@ -1,10 +1,13 @@
 @import "stet/look";
 
+/* Tailwind is here only so that layouts.css can name media queries. It adds no styles. */
+@import "tailwindcss/theme" layer(theme);
+@import "./layouts.css";
+
 @palette { color: #a8322a; gray: warm }
 
 :root {
-  /* Print follows the browser's default font, until the page would be under 20rem wide. Whatever
-     holds print grows with it, in rem, and so do the windows at which the layout changes, in em. */
+  /* Print follows the browser's default font, until the page would be under 20rem wide. */
   font-size: min(1rem, max(16px, 5vw));
 
   --ink: #2b2833;

@@ -6,7 +6,7 @@ main {
     "lobby  lobby  lobby  lobby " clamp(110px, 21dvh, 190px)
     / 1fr max(340px, 21.25rem) minmax(0, 940px) 1fr;
   height: 100dvh;
-  min-height: max(340px, 180px + 10rem);
+  min-height: var(--wide-page-height);
   overflow: clip;
   background: linear-gradient(#9fd0d8, #f6ecd0 80%);
   color: var(--ink);
@@ -64,7 +64,7 @@ header button:hover { background: #fff2 }
   from { scale: 3; opacity: 0 }
 }
 
-@media (width < max(1050px, 65.625em)) {
+@variant medium {
   main { grid-template-columns: 0 max(290px, 18.125rem) minmax(0, 1fr) 0 }
   h1 { font-size: 1.1rem }
   .today { flex-direction: column; align-items: center; gap: 0; line-height: 1.1 }
@@ -72,14 +72,13 @@ header button:hover { background: #fff2 }
   .today b { font-size: 1.1rem }
 }
 
-/* The day squeezes the title, which still has to have room for a waiting digit. */
-@media (max(700px, 43.75em) <= width < max(850px, 53.125em)) {
+@variant tight-header {
   header:has(.today), header:has(.today) .tallies { column-gap: 10px }
 }
 
-@media (width < max(700px, 43.75em)) {
-  main { grid-template: "header header" auto "desk tower" minmax(0, 1fr) "lobby lobby" 108px / 42% 58%; min-height: max(290px, 176px + 7.125rem) }
-  main:has(:global(.notice)) { min-height: max(328px, 176px + 9.5rem) }
+@variant narrow {
+  main { grid-template: "header header" auto "desk tower" minmax(0, 1fr) "lobby lobby" var(--narrow-lobby-height) / 42% 58%; min-height: var(--narrow-page-height) }
+  main:has(:global(.notice)) { min-height: calc(var(--narrow-page-height) + var(--narrow-notice-height)) }
   header { gap: 8px; padding: 2px 2px 2px 10px }
   h1 { font-size: 0.9rem; line-height: 1.1 }
   .typed { gap: 3px; margin: 0 -4px 0 -8px; padding: 0 3px; font-size: 0.7rem; font-weight: 400 }
@@ -89,16 +88,13 @@ header button:hover { background: #fff2 }
   .tallies dd { font-size: 1.1rem }
 }
 
-/* There's no room for a fourth figure, so the day has a line of its own. */
-@media (width < max(440px, 27.5em)) {
+@variant two-line-header {
   header:has(.today) { flex-wrap: wrap; row-gap: 0 }
   header:has(.today) .title { flex: 1 1 0 }
   .today { order: 1; flex: 100%; flex-direction: row; align-items: baseline; justify-content: center; gap: 6px }
   .today span, .today b { font-size: 0.8rem; line-height: 1 }
 }
 
-/* On an upright phone the desk goes below the tower, and the page scrolls sooner than squeeze the
-   tower out. desk.css and closing.css change for the same windows. */
-@media (width < max(560px, 35em)) or ((width < max(700px, 43.75em)) and (height >= max(480px, 30em))) {
-  main, main:has(:global(.notice)) { grid-template: "header" auto "tower" minmax(0, 1fr) "desk" auto "lobby" 108px / 100%; min-height: max(480px, 240px + 15rem) }
+@variant upright {
+  main, main:has(:global(.notice)) { grid-template: "header" auto "tower" minmax(0, 1fr) "desk" auto "lobby" var(--narrow-lobby-height) / 100%; min-height: var(--upright-page-height) }
 }

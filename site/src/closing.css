@@ -37,15 +37,15 @@ dd { margin: 0; font: 700 1.2rem var(--font-heading); text-align: end }
   from { opacity: 0 }
 }
 
-@media (width < max(700px, 43.75em)) {
+@variant narrow {
   .gallery { gap: 10px; padding: 10px }
 }
 
-@media (width < max(560px, 35em)) or ((width < max(700px, 43.75em)) and (height >= max(480px, 30em))) {
+@variant upright {
   .gallery { grid-template: minmax(300px, 1fr) auto / 100% }
 }
 
-@media (width < max(700px, 43.75em)) or (height < max(560px, 320px + 15em)) {
+@variant cramped {
   .review { grid-template-columns: 1fr 1fr; gap: 6px; padding: 10px 12px }
   .review > :global(:not(button)) { grid-column: 1 / -1 }
   button { padding-inline: 6px }

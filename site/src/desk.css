@@ -30,17 +30,16 @@ dd :global(svg) { flex: none; font-size: 1.4em }
   from { translate: 24px 30px; rotate: 5deg; opacity: 0 }
 }
 
-@media (width < max(1050px, 65.625em)) {
+@variant medium {
   dd { font-size: 1.05rem }
 }
 
-/* With large print, the remark gives way to the memorandum before the form does. */
-@media (height < calc(160px + 25em)) {
+@variant no-remark {
   .remark { display: none }
 }
 
-/* On a phone the form is one strip. */
-@media (width < max(700px, 43.75em)) or (height < max(560px, 320px + 15em)) {
+/* These heights add up to --strip-height, in layouts.css. */
+@variant cramped {
   .desk { gap: 6px; padding: 6px 10px }
   .paper { padding: 0 8px; box-shadow: none; rotate: none }
   .paper h2, dt, .remark { display: none }
@@ -51,8 +50,7 @@ dd :global(svg) { flex: none; font-size: 1.4em }
   .lull { height: 50px; padding: 12px }
 }
 
-/* The height is fixed, so that a longer memorandum doesn't move the floors. */
-@media (width < max(560px, 35em)) or ((width < max(700px, 43.75em)) and (height >= max(480px, 30em))) {
-  .desk { height: max(164px, 68px + 6rem); background: #7a4a32 }
+@variant upright {
+  .desk { height: var(--upright-desk-height); background: #7a4a32 }
   .lull { color: var(--paper) }
 }

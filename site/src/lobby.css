@@ -75,7 +75,7 @@
   to { scale: 1.25 }
 }
 
-@media (width < max(700px, 43.75em)) {
+@variant narrow {
   .lobby { grid-template-columns: 100%; padding: 4px 2px 20px 8px; border-top-width: 4px }
   .counter { display: none }
   .visitor :global(svg) { width: 130%; max-width: none; margin-left: -15% }

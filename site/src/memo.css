@@ -20,16 +20,16 @@ p { margin: 0 }
   from { translate: -100% 0; rotate: -6deg }
 }
 
-@media (height < max(740px, 46.25em)) {
+@variant short {
   .memo { gap: 3px; padding: 6px 10px; font-size: 0.9rem; line-height: 1.2 }
 }
 
-@media (width < max(700px, 43.75em)) or (height < max(620px, 38.75em)) {
+@variant small-print {
   .memo { gap: 2px; padding: 4px 8px; border-top-width: 3px; font-size: 0.8rem; line-height: 1.2 }
   h2 { font-size: 0.75rem }
   label { min-height: 0 }
 }
 
-@media (width < max(700px, 43.75em)) {
+@variant narrow {
   h2 { display: none }
 }

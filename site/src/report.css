@@ -24,13 +24,12 @@ li { margin: 0; padding: 0.3em 0; border-top: 1px dotted }
 button { flex: none; font-family: var(--font-sans) }
 .drying { opacity: 0.4 }
 
-@media (width < max(700px, 43.75em)) or (height < max(620px, 38.75em)) {
+@variant small-print {
   .report { gap: 1px; max-height: calc(100% - 12px); margin: 6px; padding: 3px 8px 4px; border-top-width: 3px; font-size: 0.8rem; line-height: 1.2 }
   h2 { font-size: 0.75rem }
   li { padding: 0.15em 0 }
 }
 
-/* It's as tall as the desk and the lobby together, so that no floor moves. */
-@media (width < max(560px, 35em)) or ((width < max(700px, 43.75em)) and (height >= max(480px, 30em))) {
-  .report { height: max(272px, 176px + 6rem); max-height: none; margin: 0 }
+@variant upright {
+  .report { height: var(--upright-report-height); max-height: none; margin: 0 }
 }

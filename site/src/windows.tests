@@ -1,4 +1,4 @@
-// Measures the page in windows of many sizes.
+// Measures the page in windows of many sizes. The layouts are in site/layouts.css.
 import test_tabs { BoundingBox, BrowserTab, css }
 
 pub fn windows_of(widths: [Int], heights: [Int]) -> List<(Int, Int)> {
