@@ -49,9 +49,11 @@ claim never uses Storage.set except [
 
 // A tower is thrown away only from the two screens that offer a new day.
 claim never uses day.start_over except [TeaBreak, Closing]
+
+// Within the tea break, only `demolish` does that, so nothing there can get around the next claim.
 claim never uses day.start_over except [tea_break.demolish, Closing]
 
-// The tea break does that only after a yes, or when nobody has been sent.
+// It demolishes only after a yes, or when nobody has been sent.
 claim before tea_break.demolish() {
   dialog.confirm returned true or tea_break.has_anything_to_lose returned false
 }

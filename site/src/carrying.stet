@@ -56,17 +56,17 @@ pub fn drop(event: PointerEvent) {
 
 pub fn put_back() { @grip = none }
 
-fn is_over(selector: Str, point: Point) -> Bool {
+fn covers(selector: Str, point: Point) -> Bool {
   box = page.rect(selector) else return false
   box.x <= point.x < box.x + box.width and box.y <= point.y < box.y + box.height
 }
 
 fn floor_at(point: Point) -> Int? {
   // A floor that has been scrolled out of sight may lie behind the lobby.
-  if not is_over("#tower", point) { return none }
+  if not covers("#tower", point) { return none }
 
   for floor in 1..=day.directory.floors() {
-    if is_over("#floor-{floor}", point) { return floor }
+    if covers("#floor-{floor}", point) { return floor }
   }
 
   none
@@ -84,7 +84,7 @@ task aim {
 }
 
 fn scroll_toward(point: Point) {
-  if not is_over("#tower", point) { return }
+  if not covers("#tower", point) { return }
 
   tower = document.query_selector("#tower") else return
   box = tower.get_bounding_client_rect()

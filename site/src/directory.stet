@@ -29,6 +29,8 @@ const first_offices: List<Office> = [
   Office { id: 2, sign: Sign { subject: :only(:geese) } },
 ]
 
+pub fn Office.is_original(self) -> Bool { @id < first_offices.size }
+
 pub fn Directory.new() -> Directory {
   claim every form: Form {
     result.floor_of(form)
@@ -86,10 +88,24 @@ pub fn Directory.can_divide(self, form: Form) -> Bool {
   @neighbor_of(form) is not none
 }
 
+// A form with an office to itself couldn't be mishandled without breaking the rule about proper
+// shares. So it goes by mail, and nobody brings it to the desk.
+pub fn Directory.goes_by_mail(self, form: Form) -> Bool { not @can_divide(form) }
+
+// The same rule, asked of an office.
+pub fn Directory.works_by_mail(self, floor: Int) -> Bool {
+  claim every form: Form {
+    if @floor_of(form) == floor { result == @goes_by_mail(form) }
+  }
+
+  cases = @cases(floor)
+  cases.all(form => form == cases[0])
+}
+
 pub fn Directory.is_complete(self) -> Bool {
   claim result == every form: Form { not @can_divide(form) }
 
-  all_forms().all(form => not @can_divide(form))
+  all_forms().all(form => @goes_by_mail(form))
 }
 
 // Whether an office with this sign would take the form and leave something of its old office's.

@@ -38,6 +38,20 @@ test "the tower can grow until every form has an office to itself" {
   expect caseloads(directory) == List.filled(96, 1)
 }
 
+test "a form goes by mail once its office has no other, and that office works by mail" {
+  var directory = Directory()
+  _ = directory.open_office(pink_hat, Sign { color: :only(:pink), subject: :only(:hats) })
+  expect not directory.goes_by_mail(pink_hat) and not directory.works_by_mail(2)
+  _ = directory.open_office(pink_hat, Sign {
+    color: :only(:pink),
+    stamp: :only(:void),
+    subject: :only(:hats),
+  })
+
+  expect all_forms().filter(form => directory.goes_by_mail(form)) == [pink_hat]
+  expect [1, 2, 3, 4, 5].filter(floor => directory.works_by_mail(floor)) == [3]
+}
+
 test "whatever is proposed, no office is left idle" (mistakes: List<(Form, Sign)>) {
   var directory = Directory()
   for (form, proposed) in mistakes {

@@ -2,6 +2,7 @@
 import json { Json }
 import random
 import ./calendar { Weekday }
+import ./dice { sides }
 import ./directory { Directory, Office }
 import ./forms { Form, all_forms }
 import ./planning
@@ -173,7 +174,7 @@ pub fn Game.admit(edit self, luck: Int) {
 }
 
 fn Game.next_form(self, luck: Int) -> Form {
-  if first_forms.get(@arrived) is some(form) and @directory.can_divide(form) { return form }
+  if first_forms.get(@arrived) is some(form) and not @directory.goes_by_mail(form) { return form }
   draw_form(@directory, luck) else panic("the ministry isn't complete")
 }
 
@@ -228,7 +229,7 @@ pub fn Game.send(edit self, place: Size, floor: Int, luck: Int) -> Verdict {
   @mistakes += 1
   @streak = 0
   @lobby.push(Visitor { ..visitor, times_misdirected: visitor.times_misdirected + 1 })
-  reissued = @lobby.count(it => not @directory.can_divide(it.form))
+  reissued = @lobby.count(it => @directory.goes_by_mail(it.form))
   prove (old @lobby) == (old @lobby)[..place] + [sent] + (old @lobby)[place + 1..]
   prove reissued == (old @lobby).count(it => not @directory.can_divide(it.form))
   if not reissue_forms(edit @lobby, @directory, luck) { @ending = :complete }
@@ -257,9 +258,7 @@ pub fn Game.work_night(edit self, luck: Int) {
   }
 
   var dice = random.new(luck)
-  while @awaits_porter() {
-    @misdirect_late_caller(dice.below(1_000_000_000), dice.below(1_000_000_000))
-  }
+  while @awaits_porter() { @misdirect_late_caller(dice.below(sides), dice.below(sides)) }
 }
 
 fn Game.misdirect_late_caller(edit self, form_luck: Int, sign_luck: Int) {
@@ -325,8 +324,7 @@ spec fn is_same_line(earlier: [Visitor], now: [Visitor], directory: Directory) -
   }
 }
 
-// A form with an office to itself couldn't be mishandled without breaking a rule, so it goes by
-// mail, and its holder is given another. Returns false if there are none left to give.
+// Gives another form to whoever holds one that goes by mail. Returns false if none is left to give.
 fn reissue_forms(edit lobby: List<Visitor>, directory: Directory, luck: Int) -> Bool {
   claim is_same_line(old lobby, lobby, directory)
   claim if result {
@@ -336,7 +334,7 @@ fn reissue_forms(edit lobby: List<Visitor>, directory: Directory, luck: Int) -> 
   }
 
   for edit visitor in lobby {
-    if directory.can_divide(visitor.form) { continue }
+    if not directory.goes_by_mail(visitor.form) { continue }
     visitor.form = draw_form(directory, luck +% visitor.id) else return false
   }
 
@@ -352,7 +350,7 @@ fn draw_form(directory: Directory, luck: Int) -> Form? {
   }
 
   var dice = random.new(luck)
-  in_person = all_forms().filter(form => directory.can_divide(form))
+  in_person = all_forms().filter(form => not directory.goes_by_mail(form))
   if in_person.is_empty() { return none }
   weights = in_person.map(form => 1.0 / F64(directory.cases(directory.floor_of(form)).size))
   in_person[dice.weighted(weights) else panic("every form has some weight")]

@@ -49,16 +49,14 @@ view Welcome() {
 
 // This shows until the day's first mistake, so the directory is still as the night left it.
 view Morning(today: Weekday) {
-  reissued = day.game.latest_callers().count(it => not day.directory.can_divide(it.form))
+  reissued = day.game.latest_callers().count(it => day.directory.goes_by_mail(it.form))
 
   <article class="memo">
     <h2>"Good morning"</h2>
     <p>"It's {today.label}, and we expect {today.visitors} visitors."</p>
     <p>"The night porter has been helping, so " <strong>"read the directory again."</strong></p>
     if reissued > 0 {
-      <p class="aside">
-        "A form with its own office goes by mail, so {reissued.with_noun("caller has", "callers have")} a new one."
-      </p>
+      <MailNote who_has={reissued.with_noun("caller has", "callers have")}/>
     }
   </article>
 }
@@ -75,9 +73,11 @@ view NewOffice(mistake: Mistake) {
       <p class="aside">"Everyone above moves up one."</p>
     }
     if mistake.reissued > 0 and day.game.ending != :complete {
-      <p class="aside">
-        "A form with its own office goes by mail, so {mistake.reissued.with_noun("visitor has", "visitors have")} a new one."
-      </p>
+      <MailNote who_has={mistake.reissued.with_noun("visitor has", "visitors have")}/>
     }
   </article>
+}
+
+view MailNote(who_has: Str) {
+  <p class="aside">"A form with its own office goes by mail, so {who_has} a new one."</p>
 }

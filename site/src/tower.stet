@@ -34,7 +34,7 @@ pub view Tower() {
 
 view Floor(office: Office, floor: Int) {
   var clicked_at: PageTime? = none
-  live is_by_mail = day.directory.cases(floor).size == 1
+  live is_by_mail = day.directory.works_by_mail(floor)
   live is_new = day.game.latest_callers().any(caller => caller.office_id == office.id)
 
   fn press(click: PointerEvent) {

@@ -22,9 +22,9 @@ data Design {
 }
 
 // The three original floors are sober. The rest take the styles and ornaments in turn, starting
-// from wherever the day's `architect` likes.
+// from wherever `architect` likes, which is the day's seed.
 fn design_of(office: Office, architect: Int) -> Design {
-  if office.id < 3 { return Design { stretch: 1.3 - 0.12 * F64(office.id) } }
+  if office.is_original() { return Design { stretch: 1.3 - 0.12 * F64(office.id) } }
 
   var dice = random.stream(architect, office.id)
   turn = architect + office.id
